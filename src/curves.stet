@@ -1,0 +1,129 @@
+// Curves over wavelength. A curve can only be read inside its span. `extended` is the one way to
+// widen that, and the curve then has a warning to give.
+
+pub type Nanometers = Decimal(3)
+
+// The smallest difference between two wavelengths.
+pub const step: Nanometers = 0.001
+
+// Returns none for a number that can't be a wavelength of light in nanometers, as when it's in
+// micrometers or meters.
+pub fn wavelength(number: F64) -> Nanometers? {
+  if 100.0 <= number <= 10_000.0 { Nanometers.from_float(number, :half_even) } else { none }
+}
+
+pub fn to_float(length: Nanometers) -> F64 { F64(length.units) / 1000.0 }
+
+pub fn number_text(length: Nanometers) -> Text { length.text().without_trailing_zeros() }
+
+// Both ends are included.
+pub data Span { low: Nanometers, high: Nanometers } where low <= high
+
+pub fn Span.at(point: Nanometers) -> Span { Span { low: point, high: point } }
+
+pub fn Span.has(self, point: Nanometers) -> Bool { @low <= point <= @high }
+
+pub fn Span.covers(self, other: Span) -> Bool { @low <= other.low and other.high <= @high }
+
+// Returns the smallest span that covers both.
+pub fn Span.joined(self, other: Span) -> Span {
+  Span { low: min(@low, other.low), high: max(@high, other.high) }
+}
+
+pub fn Span.text(self) -> Text { "{number_text(@low)} to {number_text(@high)} nm" }
+
+// A level is from 0 to 1. It's a share of a dye's peak, or of the light that reaches a filter.
+pub data Sample { wavelength: Nanometers, level: F64 }
+
+// `is_held` says whether the curve is extended at its last measured level, or at 0.
+pub table Kind | is_held: Bool {
+  absorption   | true
+  emission     | false
+  transmission | true
+}
+
+// Between two samples, a curve is a straight line.
+pub type Curve {
+  pub readonly name: Text,
+  pub readonly kind: Kind,
+  pub readonly measured: Span,
+  pub readonly span: Span,
+  samples: List<Sample>,
+}
+  claim @samples.size >= 2
+  claim @samples[0].wavelength == @span.low and @samples[@samples.size - 1].wavelength == @span.high
+
+pub fn Curve.new(take name: Text, kind: Kind, take samples: List<Sample>) -> Curve {
+  require samples.size >= 2
+  require every i in 1..samples.size { samples[i - 1].wavelength < samples[i].wavelength }
+
+  claim result.measured.low == (old samples)[0].wavelength
+  claim result.measured.high == (old samples)[(old samples).size - 1].wavelength
+  claim result.span == result.measured
+
+  span = Span { low: samples[0].wavelength, high: samples[samples.size - 1].wavelength }
+  Curve { name, kind, measured: span, span, samples }
+}
+
+pub fn Curve.level_at(self, point: Nanometers) -> F64 {
+  proved require @span.has(point)
+
+  next = @samples.partition_point(sample => sample.wavelength < point)
+  after = @samples[next]
+  if after.wavelength == point { return after.level }
+  before = @samples[next - 1]
+  share = to_float(point - before.wavelength) / to_float(after.wavelength - before.wavelength)
+  before.level + (after.level - before.level) * share
+}
+
+// Returns the curve with a guess for each part of `needed` that it lacks.
+pub fn Curve.extended(self, needed: Span) -> Curve {
+  claim result.span == @span.joined(needed)
+  claim result.measured == @measured
+
+  var samples = List<Sample>()
+  if needed.low < @span.low {
+    level = if @kind.is_held { @samples[0].level } else { 0.0 }
+    samples.push(Sample { wavelength: needed.low, level })
+    if needed.low < @span.low - step {
+      samples.push(Sample { wavelength: @span.low - step, level })
+    }
+  }
+
+  samples.extend(@samples)
+  if needed.high > @span.high {
+    level = if @kind.is_held { @samples[@samples.size - 1].level } else { 0.0 }
+    if needed.high > @span.high + step {
+      samples.push(Sample { wavelength: @span.high + step, level })
+    }
+
+    samples.push(Sample { wavelength: needed.high, level })
+  }
+
+  Curve { name: @name, kind: @kind, measured: @measured, span: @span.joined(needed), samples }
+}
+
+// Says what was guessed, if the curve has been extended.
+pub fn Curve.warning(self) -> Text? {
+  claim (result is none) == (@span == @measured)
+
+  if @span == @measured { return none }
+  var warning = "The {@kind.name} of {@name} was only measured from {@measured.text()}."
+  if @span.low < @measured.low {
+    warning.add(" Below that it's {@guess_past(@measured.low)}.")
+  }
+
+  if @span.high > @measured.high {
+    warning.add(" Above that it's {@guess_past(@measured.high)}.")
+  }
+
+  warning
+}
+
+fn Curve.guess_past(self, end: Nanometers) -> Text {
+  last = @samples.first_where(sample => sample.wavelength == end)
+    else panic("a curve keeps its measured samples")
+  if last.level == 0.0 { return "taken as 0" }
+  level = if last.level < 0.001 { "under 0.1%" } else { "{(last.level * 100.0).to_fixed(1)}%" }
+  if @kind.is_held { "held at {level}" } else { "taken as 0, though it ends at {level}" }
+}
