@@ -127,3 +127,52 @@ fn Curve.guess_past(self, end: Nanometers) -> Text {
   level = if last.level < 0.001 { "under 0.1%" } else { "{(last.level * 100.0).to_fixed(1)}%" }
   if @kind.is_held { "held at {level}" } else { "taken as 0, though it ends at {level}" }
 }
+
+// Returns the ends of `span`, and each wavelength between them where one of the curves has a
+// sample, in order. Every curve is straight from one of these to the next.
+pub fn corners(curves: [Curve], span: Span) -> List<Nanometers> {
+  claim every point in result { span.has(point) }
+
+  var points: List<Nanometers> = [span.low, span.high]
+  for curve in curves {
+    for sample in curve.samples {
+      if span.has(sample.wavelength) { points.push(sample.wavelength) }
+    }
+  }
+
+  points.sort()
+  points.dedup()
+  points
+}
+
+// Integrates the product of the curves over `span`, with no error but that of rounding.
+pub fn area_of_product(curves: [Curve], span: Span) -> F64 {
+  proved require every curve in curves { curve.span.covers(span) }
+
+  points = corners(curves, span)
+  var area = 0.0
+  for i in 1..points.size {
+    (left, right) = (points[i - 1], points[i])
+    var product: List<F64> = [1.0]
+    for curve in curves {
+      multiply_by_line(edit product, curve.level_at(left), curve.level_at(right))
+    }
+
+    area += to_float(right - left) * product.sum() / F64(product.size)
+  }
+
+  area
+}
+
+// A product of lines is a polynomial. It's kept as its Bernstein coefficients, whose mean is the
+// polynomial's mean. Multiplying only at the ends, as the trapezoid rule does, would be far off
+// where two coarse curves slope against each other, and that is where leaks are.
+fn multiply_by_line(edit coefficients: List<F64>, left: F64, right: F64) {
+  degree = coefficients.size
+  coefficients.push(0.0)
+  for i in reverse 0..=degree {
+    share = F64(i) / F64(degree)
+    previous = if i == 0 { 0.0 } else { coefficients[i - 1] }
+    coefficients[i] = (1.0 - share) * left * coefficients[i] + share * right * previous
+  }
+}

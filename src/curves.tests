@@ -44,3 +44,58 @@ test "a wavelength in the wrong unit is refused" {
   expect wavelength(0.488) is none and wavelength(20_000.0) is none
   expect wavelength(F64.nan()) is none
 }
+
+test "areas that are known from calculus" {
+  up = curve(:emission, [(500, 0.0), (560, 1.0)])
+  down = curve(:transmission, [(500, 1.0), (560, 0.0)])
+  expect area_of_product([up], span(500, 560)).is_near(30.0, 1e-12)
+  expect area_of_product([up], span(500, 530)).is_near(7.5, 1e-12)
+  expect area_of_product([up, down], span(500, 560)).is_near(10.0, 1e-12)
+  expect area_of_product([up, up, down, down], span(500, 560)).is_near(2.0, 1e-12)
+  expect area_of_product([up], span(510, 510)) == 0.0
+}
+
+test "a narrow filter is seen between two samples of a coarse dye" {
+  dye = curve(:emission, [(400, 1.0), (700, 1.0)])
+  filter = curve(:transmission, [(400, 0.0), (531, 0.0), (532, 1.0), (533, 0.0), (700, 0.0)])
+  expect area_of_product([dye, filter], span(400, 700)).is_near(1.0, 1e-12)
+}
+
+// Each curve has samples at 500 and 757 nm, and at any wavelengths between.
+data Shape { first: u8, between: List<(u8, u8)>, last: u8 }
+
+fn Shape.points(self) -> List<(Int, F64)> {
+  var levels = Map.of_pairs([(500, @first), (757, @last)])
+  for (offset, level) in @between { levels[501 + Int(offset)] = level }
+  levels.map((at, level) => (at, F64(level) / 255.0)).sorted_by(point => point.0)
+}
+
+fn plain_level(points: [(Int, F64)], at: F64) -> F64 {
+  i = points.find_where(point => F64(point.0) > at) else panic("it's inside the curve")
+  ((low, from), (high, to)) = (points[i - 1], points[i])
+  from + (to - from) * (at - F64(low)) / F64(high - low)
+}
+
+test "the area agrees with a sum of thin slices" (a: Shape, b: Shape, c: Shape) {
+  shapes = [a.points(), b.points(), c.points()]
+  var expected = 0.0
+  for slice in 0..257 * 20 {
+    var height = 1.0
+    for points in shapes {
+      height *= plain_level(points, 500.0 + (F64(slice) + 0.5) / 20.0)
+    }
+
+    expected += height / 20.0
+  }
+
+  area = area_of_product(shapes.map(points => curve(:transmission, points)), span(500, 757))
+  expect (area - expected).abs() < 0.01
+}
+
+test "sampling the same shape more finely doesn't change the area" (a: Shape, b: Shape) {
+  (coarse, filter) = (curve(:emission, a.points()), curve(:transmission, b.points()))
+  fine = curve(:emission, List.filled_by(258, i => (500 + i, coarse.level_at(nm(500 + i)))))
+  whole = span(500, 757)
+  expect (area_of_product([fine, filter], whole) - area_of_product([coarse, filter], whole)).abs()
+    < 1e-9
+}
