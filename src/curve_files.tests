@@ -1,0 +1,55 @@
+import ./fixtures { curve }
+
+fn refusal(kind: Kind, text: Str) -> Text {
+  _ = parse("X", kind, text) catch e { return e.message }
+  "accepted"
+}
+
+test "English and Dutch spreadsheets, and an instrument's export, give the same curve" {
+  text = each(
+    "nm,T\n500,0.25\n510,1\n",
+    "500,0.25\n510,1",
+    "\u{feff}Golflengte;Transmissie\r\n500,0;0,25\r\n510,0;1\r\n;\r\n",
+    "500;0,25\n510;1\n",
+    "nm\t%T\n510\t100\t\n500\t2.5e1\t\n",
+    "nm, T (%)\n500,\"25,0\"\n\n510, 100\n",
+  )
+  expect parse("X", :transmission, text) == curve(:transmission, [(500, 0.25), (510, 1.0)])
+}
+
+test "a dye's curve is scaled to its peak, and a filter's isn't" {
+  text = "500,0.125\n510,0.5\n"
+  expect parse("X", :emission, text) == curve(:emission, [(500, 0.25), (510, 1.0)])
+  expect parse("X", :transmission, text) == curve(:transmission, [(500, 0.125), (510, 0.5)])
+}
+
+test "a little noise is cut off" {
+  expect parse("X", :transmission, "nm,%\n500,-0.3\n510,100.4\n")
+    == curve(:transmission, [(500, 0.0), (510, 1.0)])
+}
+
+test "each mistake is explained, with its line" {
+  expect refusal(:emission, each("", "nm,T\n", "500,1\n"))
+    == "a curve needs at least two wavelengths"
+  expect refusal(:emission, "500,0\n510,0\n") == "no reading is above 0"
+  expect refusal(:emission, "4O0,1\n510,1\n") == "line 1: \"4O0\" isn't a number"
+  expect refusal(:emission, "500,1\n510,inf\n") == "line 2: \"inf\" isn't a number"
+  expect refusal(:emission, "500,1\n510,0,5\n") == "line 2: expected a wavelength and one reading"
+  expect refusal(:emission, "500,1\n510,\n") == "line 2: expected a wavelength and one reading"
+  expect refusal(:emission, "500,1\n510,1\n500,2\n") == "line 3: this wavelength is also on line 1"
+  expect refusal(:emission, "500,1\n510,-0.5\n") == "line 2: -0.5 is too far below 0 to be noise"
+  expect refusal(:emission, "0.5,1\n0.6,1\n")
+    == "line 1: 0.5 isn't a wavelength in nanometers, from 100 to 10000"
+  expect refusal(:transmission, "500,0\n510,93\n")
+    == "line 2: a filter can't pass more than 1. For percentages, put a % in the header"
+  expect refusal(:transmission, "nm,%\n500,0\n510,930\n")
+    == "line 3: a filter can't pass more than 100"
+  expect refusal(:emission, "500,\"1\n").contains("line 1")
+}
+
+test "damaged input is refused, or gives levels from 0 to 1" (kind: Kind, edits: List<(u8, u8)>) {
+  var bytes = copy "nm;%T\n500,5;1e-2\n\"510\";99\n520;-0,1\n".bytes
+  for (position, byte) in edits { bytes[Int(position) % bytes.size] = byte }
+  parsed = parse("X", kind, bytes.utf8_lossy()) catch _ { return }
+  for point in curves.corners([parsed], parsed.span) { expect 0.0 <= parsed.level_at(point) <= 1.0 }
+}
