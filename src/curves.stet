@@ -30,6 +30,16 @@ pub fn Span.joined(self, other: Span) -> Span {
   Span { low: min(@low, other.low), high: max(@high, other.high) }
 }
 
+pub fn Span.around(points: [Nanometers]) -> Span {
+  require not points.is_empty()
+
+  claim every point in points { result.has(point) }
+
+  var span = Span.at(points[0])
+  for point in points { span = span.joined(Span.at(point)) }
+  span
+}
+
 pub fn Span.text(self) -> Text { "{number_text(@low)} to {number_text(@high)} nm" }
 
 // A level is from 0 to 1. It's a share of a dye's peak, or of the light that reaches a filter.
@@ -52,6 +62,7 @@ pub type Curve {
 }
   claim @samples.size >= 2
   claim @samples[0].wavelength == @span.low and @samples[@samples.size - 1].wavelength == @span.high
+  claim every sample in @samples { @span.has(sample.wavelength) }
 
 pub fn Curve.new(take name: Text, kind: Kind, take samples: List<Sample>) -> Curve {
   require samples.size >= 2
@@ -74,6 +85,18 @@ pub fn Curve.level_at(self, point: Nanometers) -> F64 {
   before = @samples[next - 1]
   share = to_float(point - before.wavelength) / to_float(after.wavelength - before.wavelength)
   before.level + (after.level - before.level) * share
+}
+
+// Returns the span outside of which every sample is 0, or none if they all are.
+pub fn Curve.lit_span(self) -> Span? {
+  claim if result is some(lit) { @span.covers(lit) }
+
+  first = try @samples.find_where(sample => sample.level > 0.0)
+  last = try @samples.find_last_where(sample => sample.level > 0.0)
+  Span {
+    low: @samples[max(first - 1, 0)].wavelength,
+    high: @samples[min(last + 1, @samples.size - 1)].wavelength,
+  }
 }
 
 // Returns the curve with a guess for each part of `needed` that it lacks.

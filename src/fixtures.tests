@@ -1,5 +1,6 @@
 // Helpers that the tests share.
 import ./curves { Curve, Kind, Nanometers, Sample, Span }
+import ./optics { Channel, Dye }
 
 pub fn nm(whole: Int) -> Nanometers { Nanometers.units(whole * 1000) }
 
@@ -7,4 +8,23 @@ pub fn span(low: Int, high: Int) -> Span { Span { low: nm(low), high: nm(high) }
 
 pub fn curve(kind: Kind, points: [(Int, F64)], name: Str = "X") -> Curve {
   Curve.new(name, kind, points.map(((at, level)) => Sample { wavelength: nm(at), level }))
+}
+
+// A triangle that's 0 at `peak` ± 50 nm, and was measured from 300 to 900 nm.
+pub fn hill(kind: Kind, peak: Int, name: Str) -> Curve {
+  curve(kind, [(300, 0.0), (peak - 50, 0.0), (peak, 1.0), (peak + 50, 0.0), (900, 0.0)], name)
+}
+
+pub fn dye(name: Str, absorbs: Int, emits: Int) -> Dye {
+  Dye { name, absorption: hill(:absorption, absorbs, name), emission: hill(:emission, emits, name) }
+}
+
+// A filter with edges that are 1 nm wide, outside `low` and `high`.
+pub fn band(low: Int, high: Int) -> Curve {
+  points = [(300, 0.0), (low - 1, 0.0), (low, 1.0), (high, 1.0), (high + 1, 0.0), (900, 0.0)]
+  curve(:transmission, points, "{low}-{high}")
+}
+
+pub fn channel(name: Str, lasers: [Int], filters: [Curve]) -> Channel {
+  Channel { name, lasers: lasers.map(laser => nm(laser)), filters }
 }

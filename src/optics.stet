@@ -1,0 +1,131 @@
+// What each detector sees of each dye.
+import ./curves { Curve, Nanometers, Span }
+
+pub data Dye { name: Text, absorption: Curve, emission: Curve }
+
+// `lasers` are on while the channel is recorded, and the light passes all of `filters` on its way
+// to the detector.
+pub data Channel { name: Text, lasers: List<Nanometers>, filters: List<Curve> }
+
+// The dyes and the channels, with each curve extended as far as the estimate reads it. Absorption
+// is read in `laser_span`, and light is added up over `window`.
+pub type Optics {
+  pub readonly dyes: List<Dye>,
+  pub readonly channels: List<Channel>,
+  pub readonly laser_span: Span,
+  pub readonly window: Span,
+}
+  claim every dye in @dyes {
+    dye.absorption.span.covers(@laser_span) and dye.emission.span.covers(@window)
+  }
+  claim every channel in @channels {
+    every laser in channel.lasers { @laser_span.has(laser) }
+  }
+  claim every channel in @channels {
+    every filter in channel.filters { filter.span.covers(@window) }
+  }
+
+pub fn Optics.new(dyes: [Dye], channels: [Channel]) -> Optics {
+  laser_span = Span.around(channels.flat_map(channel => channel.lasers))
+  window = window_for(dyes, channels)
+  Optics {
+    dyes: dyes.map(dye => Dye {
+      name: dye.name,
+      absorption: dye.absorption.extended(laser_span),
+      emission: dye.emission.extended(window),
+    }),
+    channels: channels.map(channel => Channel {
+      name: channel.name,
+      lasers: channel.lasers,
+      filters: channel.filters.map(filter => filter.extended(window)),
+    }),
+    laser_span,
+    window,
+  }
+}
+
+// Returns the span in which some dye glows or some filter passes light.
+fn window_for(dyes: [Dye], channels: [Channel]) -> Span {
+  var ends = List<Nanometers>()
+  for dye in dyes {
+    glow = dye.glow()
+
+    // A dye that still glows at the end of its measurements glows beyond them too. Going one step
+    // further makes sure of a warning, even if every other curve stops at the same place.
+    for (end, beyond) in [
+      (glow.low, glow.low - curves.step),
+      (glow.high, glow.high + curves.step),
+    ] {
+      ends.push(if dye.emission.level_at(end) > 0.0 { beyond } else { end })
+    }
+  }
+
+  for channel in channels {
+    for filter in channel.filters {
+      if filter.lit_span() is some(lit) { ends.extend([lit.low, lit.high]) }
+    }
+  }
+
+  Span.around(ends)
+}
+
+pub fn Dye.glow(self) -> Span {
+  claim @emission.span.covers(result)
+
+  @emission.lit_span() else panic("a dye's emission has a peak")
+}
+
+// How strongly a channel's lasers excite a dye, where 1 is one laser at the dye's peak.
+pub fn Optics.excitation(self, dye: Size, channel: Size) -> F64 {
+  var total = 0.0
+  for laser in @channels[channel].lasers { total += @dyes[dye].absorption.level_at(laser) }
+  total
+}
+
+// What a channel sees of a dye, where 1 is all of its light under one laser at its peak.
+pub fn Optics.signal(self, dye: Size, channel: Size) -> F64 {
+  emitted = curves.area_of_product([@dyes[dye].emission], @window)
+  passed = curves.area_of_product(@light_path(dye, channel), @window)
+  @excitation(dye, channel) * passed / emitted
+}
+
+// The curves whose product is the light from a dye that reaches a channel's detector.
+pub fn Optics.light_path(self, dye: Size, channel: Size) -> List<Curve> {
+  claim every curve in result { curve.span.covers(@window) }
+
+  var path: List<Curve> = [@dyes[dye].emission]
+  path.extend(@channels[channel].filters)
+  path
+}
+
+spec fn is_warned_of(curve: Curve, warnings: [Text]) -> Bool {
+  curve.span == curve.measured or (curve.warning() is some(warning) and warnings.has(warning))
+}
+
+pub fn Optics.warnings(self) -> List<Text> {
+  // Every curve that was extended has its warning here.
+  claim every dye in @dyes {
+    is_warned_of(dye.absorption, result) and is_warned_of(dye.emission, result)
+  }
+
+  claim every channel in @channels {
+    every filter in channel.filters { is_warned_of(filter, result) }
+  }
+
+  var warnings = List<Text>()
+  for dye in @dyes {
+    add_warning(edit warnings, dye.absorption)
+    add_warning(edit warnings, dye.emission)
+  }
+
+  for channel in @channels {
+    for filter in channel.filters { add_warning(edit warnings, filter) }
+  }
+
+  warnings
+}
+
+// Several channels may share a filter, which is only warned of once.
+fn add_warning(edit warnings: List<Text>, curve: Curve) {
+  if curve.warning() is some(warning) { warnings.push_unique(warning) }
+}
