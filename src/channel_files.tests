@@ -1,0 +1,24 @@
+fn refusal(rows: Str) -> Text {
+  _ = parse("channel,lasers,filters\n{rows}") catch e { return e.message }
+  "accepted"
+}
+
+test "a channel may have several lasers and filters" {
+  expect parse("Channel;Lasers;Filters\nFar red; 561 + 632,8 ;LP650+detector\n")
+    == [Entry { name: "Far red", lasers: [561, 632.8], filters: ["LP650", "detector"] }]
+}
+
+test "each mistake is explained" {
+  expect parse(each("", "Green,488,A\n")) fails Mistake {
+    message: "the first row has to be: channel,lasers,filters",
+  }
+
+  expect refusal("") == "there are no channels"
+  expect refusal("Green,488") == "line 2: expected a channel's name, its lasers and its filters"
+  expect refusal(",488,A") == "line 2: the channel has no name"
+  expect refusal("Green,,A") == "line 2: \"\" isn't a number"
+  expect refusal("Green,488+488.0,A") == "line 2: the laser 488.0 is listed twice"
+  expect refusal("Green,488,A\ngreen,405,B") == "line 3: there's already a channel called green"
+  expect refusal(each("Green,488,525/50", "Green,488,A+"))
+    == "line 2: a filter's name is that of its file, so it can't be empty or have a / in it"
+}

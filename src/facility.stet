@@ -1,0 +1,70 @@
+// Reads the folder that the staff keep:
+//
+//     channels.csv
+//     filters/NAME.csv
+//     dyes/NAME/absorption.csv
+//     dyes/NAME/emission.csv
+import io
+import unicode
+import ./channel_files
+import ./curve_files
+import ./curves { Curve, Kind }
+import ./optics { Channel, Dye, Optics }
+import ./sheets { Mistake }
+
+pub fn load(folder: Path, dye_names: [Text]) -> Optics {
+  channels = load_channels(folder)
+  chosen = choose_dyes(io.list_names("{folder}/dyes"), dye_names)
+  Optics.new(chosen.map(name => load_dye(folder, name)), channels)
+}
+
+// Finds each name that the visitor typed among those on offer, in whatever case.
+fn choose_dyes(listed: [Text], typed: [Text]) -> List<Text> {
+  offered = listed.filter(name => not name.starts_with("."))
+  choices = "The dyes are: {offered.join(", ")}"
+  if typed.is_empty() {
+    fail Mistake { message: "name the dyes to chart. {choices}" }
+  }
+
+  var chosen = List<Text>()
+  for name in typed {
+    found = offered.first_where(each => each == name)
+      else offered.first_where(each => unicode.name_key(each) == unicode.name_key(name))
+      else fail Mistake { message: "there's no dye called \"{name}\". {choices}" }
+    if chosen.has(found) { fail Mistake { message: "{found} is named twice" } }
+    chosen.push(found)
+  }
+
+  chosen
+}
+
+fn load_dye(folder: Path, name: Str) -> Dye {
+  Dye {
+    name,
+    absorption: load_curve("{folder}/dyes/{name}/absorption.csv", name, :absorption),
+    emission: load_curve("{folder}/dyes/{name}/emission.csv", name, :emission),
+  }
+}
+
+fn load_channels(folder: Path) -> List<Channel> {
+  path: Path = "{folder}/channels.csv"
+  text = io.read_text(path)
+  entries = channel_files.parse(text) catch e { fail in_file(path, e) }
+  entries.map(entry => Channel {
+    name: entry.name,
+    lasers: entry.lasers,
+    filters: entry.filters.map(
+      name => load_curve("{folder}/filters/{name}.csv", name, :transmission)
+    ),
+  })
+}
+
+fn load_curve(path: Path, name: Str, kind: Kind) -> Curve {
+  // Only a header can have more than ASCII in it, and an instrument may write that in any encoding.
+  text = io.read(path).utf8_lossy()
+  curve_files.parse(name, kind, text) catch e { fail in_file(path, e) }
+}
+
+fn in_file(path: Path, mistake: Mistake) -> Mistake {
+  Mistake { message: "{path}: {mistake.message}" }
+}
