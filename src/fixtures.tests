@@ -1,6 +1,7 @@
 // Helpers that the tests share.
 import ./curves { Curve, Kind, Nanometers, Sample, Span }
 import ./optics { Channel, Dye }
+import ./signals { Signal, Signals }
 
 pub fn nm(whole: Int) -> Nanometers { Nanometers.units(whole * 1000) }
 
@@ -27,4 +28,10 @@ pub fn band(low: Int, high: Int) -> Curve {
 
 pub fn channel(name: Str, lasers: [Int], filters: [Curve]) -> Channel {
   Channel { name, lasers: lasers.map(laser => nm(laser)), filters }
+}
+
+// Has a row for each dye, and a column for each channel. The minimum signal is 1%.
+pub fn in_percent(rows: [List<Int>]) -> Signals {
+  by_dye = rows.map(row => row.map(percent => Signal(percent * 1_000_000)))
+  Signals { by_dye, channel_count: rows[0].size, min_signal: 1 }
 }

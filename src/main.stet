@@ -3,12 +3,15 @@ import cli
 import io
 import system
 import ./facility
+import ./planning
 import ./sheets { Mistake }
+import ./signals { MinSignal, Signals }
 
-// Estimates what each of a microscope's channels sees of the chosen dyes.
+// Assigns fluorescent dyes to a microscope's channels.
 data Options {
-  folder: cli.File,  // the folder with channels.csv, filters/ and dyes/
-  dyes: List<Text>,  // the dyes in the sample
+  folder: cli.File,           // the folder with channels.csv, filters/ and dyes/
+  dyes: List<Text>,           // the dyes in the sample
+  min_signal: MinSignal = 1,  // the percentage of a dye's light that its channel has to see
 }
 
 Options is cli.Cli { folder as "FOLDER", dyes as "DYE" }
@@ -25,10 +28,14 @@ fn main() -> u8 {
   }
 
   for warning in optics.warnings() { io.print_error("warning: {warning}") }
-  for dye_index, dye in optics.dyes {
-    for channel_index, channel in optics.channels {
-      percent = optics.signal(dye_index, channel_index) * 100.0
-      Console.print("{dye.name} in {channel.name}: {percent.to_fixed(1)}%")
+  estimates = Signals.estimate(optics, options.min_signal)
+  for dye, own in planning.brightest(estimates).channel_of {
+    name = optics.dyes[dye].name
+    if own is some(channel) {
+      signal = signals.percent_text(estimates.by_dye[dye][channel])
+      Console.print("{name}: {optics.channels[channel].name}, which sees {signal} of it")
+    } else {
+      Console.print("{name}: no channel")
     }
   }
 

@@ -23,11 +23,13 @@ fn refused(message: Str) -> CommandResult {
   CommandResult { exit_code: 2, stderr: "spectra: {message}\n" }
 }
 
-test "each dye's signal in each channel" with scenarios {
+test "each dye is given a channel" with scenarios {
   in_lab(() => {
     expect run_command("lab gfp Cy3") == CommandResult {
-      stdout: "GFP in Green: 98.0%\nGFP in Red: 0.0%\nCy3 in Green: 7.2%\nCy3 in Red: 50.0%\n",
+      stdout: "GFP: Green, which sees 98.0% of it\nCy3: Red, which sees 50.0% of it\n",
     }
+
+    expect run_command("lab GFP Cy3 --min-signal 50.1").stdout.ends_with("Cy3: no channel\n")
   })
 }
 

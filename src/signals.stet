@@ -1,0 +1,41 @@
+// The estimates as whole numbers, so that the decisions that rest on them are exact.
+import ./optics { Optics }
+
+pub type Percent = Decimal(1)
+
+// The least that a channel has to see of a dye to count as a channel for it.
+pub type MinSignal = Percent where 0.1 <= it <= 100
+
+// `full_signal` is all of a dye's light under one laser at its peak. A channel's lasers add up, and
+// there are fewer than ten million wavelengths that they can have.
+pub type Signal = Int where 0 <= it <= 10_000_000 * full_signal
+pub const full_signal = 100_000_000
+
+pub data Signals { by_dye: List<List<Signal>>, channel_count: Size, min_signal: MinSignal }
+  where every row in by_dye { row.size == channel_count }
+
+pub fn Signals.estimate(optics: Optics, min_signal: MinSignal) -> Signals {
+  channel_count = optics.channels.size
+  by_dye = List.filled_by(optics.dyes.size, dye => {
+    List.filled_by(channel_count, channel => rounded(optics.signal(dye, channel)))
+  })
+
+  Signals { by_dye, channel_count, min_signal }
+}
+
+fn rounded(share: F64) -> Signal {
+  (share * F64(full_signal)).round().to_int() else panic("each laser adds at most 1 to a share")
+}
+
+pub fn Signals.dye_count(self) -> Size { @by_dye.size }
+
+// The minimum signal, in a Signal's units.
+pub fn Signals.floor(self) -> Signal { @min_signal.units * (full_signal / 1000) }
+
+pub fn Signals.is_usable(self, dye: Size, channel: Size) -> Bool {
+  @by_dye[dye][channel] >= @floor()
+}
+
+pub fn percent_text(signal: Signal) -> Text {
+  "{(F64(signal) * 100.0 / F64(full_signal)).to_fixed(1)}%"
+}
