@@ -3,14 +3,16 @@ import cli
 import io
 import system
 import ./facility
-import ./planning
+import ./leaks { Limit }
+import ./reports { Report }
 import ./sheets { Mistake }
-import ./signals { MinSignal, Signals }
+import ./signals { MinSignal }
 
 // Assigns fluorescent dyes to a microscope's channels.
 data Options {
   folder: cli.File,           // the folder with channels.csv, filters/ and dyes/
   dyes: List<Text>,           // the dyes in the sample
+  limit: Limit = 5,           // the percentage of cross-talk above which it's a leak
   min_signal: MinSignal = 1,  // the percentage of a dye's light that its channel has to see
 }
 
@@ -27,17 +29,8 @@ fn main() -> u8 {
     }
   }
 
-  for warning in optics.warnings() { io.print_error("warning: {warning}") }
-  estimates = Signals.estimate(optics, options.min_signal)
-  for dye, own in planning.brightest(estimates).channel_of {
-    name = optics.dyes[dye].name
-    if own is some(channel) {
-      signal = signals.percent_text(estimates.by_dye[dye][channel])
-      Console.print("{name}: {optics.channels[channel].name}, which sees {signal} of it")
-    } else {
-      Console.print("{name}: no channel")
-    }
-  }
+  report = Report.new(optics, options.limit, options.min_signal)
+  for line in report.lines() { io.print_error(line) }
 
   0
 }

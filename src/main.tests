@@ -23,14 +23,38 @@ fn refused(message: Str) -> CommandResult {
   CommandResult { exit_code: 2, stderr: "spectra: {message}\n" }
 }
 
-test "each dye is given a channel" with scenarios {
+test "the channels and the leaks are reported" with scenarios {
   in_lab(() => {
-    expect run_command("lab gfp Cy3") == CommandResult {
-      stdout: "GFP: Green, which sees 98.0% of it\nCy3: Red, which sees 50.0% of it\n",
-    }
+    expect run_command("lab gfp Cy3").stderr == """
+      GFP goes in Green, with a signal of 98.0%.
+      Cy3 goes in Red, with a signal of 50.0%.
+      1 leak above 5%:
+        Cy3 leaks 14.5% into Green, the channel of GFP.
 
-    expect run_command("lab GFP Cy3 --min-signal 50.1").stdout.ends_with("Cy3: no channel\n")
+      """
+    expect run_command("lab GFP Cy3 --limit 14.5").stderr.ends_with("No leaks above 14.5%.\n")
+    expect run_command("lab Cy3").stderr.ends_with("Cy3 leaks 14.5% into Green, which is unused.\n")
   })
+}
+
+test "a dye that's left out is named, with the reason and its leaks" with scenarios {
+  in_lab(() => {
+    expect run_command("lab GFP Cy3 --min-signal 50.1").stderr
+      .contains("Cy3 has no channel: none gets a signal of 50.1% from it.")
+    write_file("lab/channels.csv", "channel,lasers,filters\nGreen,490,green\n")
+    expect run_command("lab Cy3 GFP").stderr == """
+      Cy3 has no channel: each one that sees it is taken.
+      GFP goes in Green, with a signal of 98.0%.
+      1 leak above 5%:
+        Cy3 leaks 100.0% into Green, the channel of GFP.
+
+      """
+  })
+}
+
+test "a limit that's out of range is refused" with scenarios {
+  option = each("--limit -1", "--limit 101", "--limit x", "--min-signal 0")
+  in_lab(() => { expect run_command("lab GFP {option}").exit_code == 2 })
 }
 
 test "a wrong choice of dyes is refused" with scenarios {

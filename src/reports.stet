@@ -1,0 +1,70 @@
+// All that a run found out, and the sentences that say it.
+import ./assignments { Assignment }
+import ./leaks { Leak, Limit }
+import ./optics { Optics }
+import ./planning
+import ./signals { MinSignal, Percent, Signals }
+
+pub type Report {
+  pub readonly optics: Optics,
+  pub readonly signals: Signals,
+  pub readonly assignment: Assignment,
+  pub readonly limit: Limit,
+  pub readonly leaks: List<Leak>,
+  pub readonly warnings: List<Text>,
+}
+
+pub fn Report.new(take optics: Optics, limit: Limit, min_signal: MinSignal) -> Report {
+  claim result.limit == limit
+  claim result.leaks == leaks.find(result.signals, result.assignment, limit)
+  claim result.warnings.starts_with(result.optics.warnings())
+
+  estimates = Signals.estimate(optics, min_signal)
+  assignment = planning.brightest(estimates)
+  found = leaks.find(estimates, assignment, limit)
+  warnings = optics.warnings()
+  Report { optics, signals: estimates, assignment, limit, leaks: found, warnings }
+}
+
+pub fn Report.dye_name(self, dye: Size) -> Str { @optics.dyes[dye].name }
+
+pub fn Report.channel_name(self, channel: Size) -> Str { @optics.channels[channel].name }
+
+pub fn Report.describe_dye(self, dye: Size) -> Text {
+  if @assignment.channel_of[dye] is some(channel) {
+    signal = signals.percent_text(@signals.by_dye[dye][channel])
+    return "{@dye_name(dye)} goes in {@channel_name(channel)}, with a signal of {signal}."
+  }
+
+  if any channel in 0..@signals.channel_count { @signals.is_usable(dye, channel) } {
+    "{@dye_name(dye)} has no channel: each one that sees it is taken."
+  } else {
+    "{@dye_name(dye)} has no channel: none gets a signal of {round_percent(@signals.min_signal)} from it."
+  }
+}
+
+pub fn Report.leaks_heading(self) -> Text {
+  count = if @leaks.is_empty() { "No leaks" } else { @leaks.size.with_noun("leak", "leaks") }
+  "{count} above {round_percent(@limit)}"
+}
+
+pub fn Report.describe_leak(self, leak: Leak) -> Text {
+  victim = if @assignment.dye_in(leak.channel) is some(dye) {
+    "the channel of {@dye_name(dye)}"
+  } else {
+    "which is unused"
+  }
+
+  "{@dye_name(leak.dye)} leaks {leak.percent}% into {@channel_name(leak.channel)}, {victim}."
+}
+
+// The report for a terminal.
+pub fn Report.lines(self) -> List<Text> {
+  var lines = List.filled_by(@optics.dyes.size, dye => @describe_dye(dye))
+  lines.push("{@leaks_heading()}{if @leaks.is_empty() { "." } else { ":" }}")
+  lines.append(@leaks.map(leak => "  {@describe_leak(leak)}"))
+  lines.append(@warnings.map(warning => "Warning: {warning}"))
+  lines
+}
+
+fn round_percent(percent: Percent) -> Text { "{percent.text().without_trailing_zeros()}%" }
