@@ -1,11 +1,45 @@
 // Chooses a channel for each dye.
 import graph
 import ./assignments { Assignment }
+import ./leaks { Limit }
 import ./signals { Signal, Signals }
+
+// `is_best` is false if the search ran out of steps before it had ruled out every other assignment.
+pub data Plan { assignment: Assignment, is_best: Bool }
+
+// About a second's work. The search is exponential at worst, as with dozens of dyes that all
+// overlap, and a real microscope needs a tiny part of this.
+const default_steps = 100_000_000
+
+// Chooses by three things, in this order: the most dyes with a channel, the least cross-talk above
+// the limit in the channels that are used, and the brightest signals.
+pub fn plan(signals: Signals, limit: Limit, steps: Int = default_steps) -> Plan {
+  start = brightest(signals)
+  var search = Search {
+    signals,
+    limit,
+    current: start,
+    best: start,
+    best_cost: Cost {},
+    steps_left: steps,
+  }
+
+  for dye, own in start.channel_of {
+    search.best_cost = search.best_cost.plus(search.added_cost(dye, own, decided: dye))
+  }
+
+  if search.best_cost.excess == 0 { return Plan { assignment: start, is_best: true } }
+  search.current = Assignment.empty(signals.dye_count(), signals.channel_count)
+  search.explore(0, Cost {}, start.left_out_count()) catch _ {
+    return Plan { assignment: search.best, is_best: false }
+  }
+
+  Plan { assignment: search.best, is_best: true }
+}
 
 // Gives as many dyes as possible a channel. Among the ways to do that, it takes the one whose
 // signals have the largest product, which no dye can win by being brighter than the others.
-pub fn brightest(signals: Signals) -> Assignment {
+fn brightest(signals: Signals) -> Assignment {
   var costs = List<u32>()
   for dye, row in signals.by_dye {
     for channel, signal in row {
@@ -32,4 +66,88 @@ fn dimness(signal: Signal) -> Int {
 
   ((F64(Int.max_value()) / F64(signal)).ln() * 1000.0).round().to_int()
     else panic("the logarithm of a positive Int is small")
+}
+
+// `excess` is the cross-talk above the limit, in tenths of a percent. Costs compare by that first.
+data Cost { excess: Int = 0, dimness: Int = 0 }
+Cost is Ordered
+
+fn Cost.plus(self, other: Cost) -> Cost {
+  Cost { excess: @excess + other.excess, dimness: @dimness + other.dimness }
+}
+
+data Choice { own: Size?, cost: Cost }
+
+type OutOfSteps {}
+
+// A branch-and-bound search, which decides the dyes in order. It's needed because a leak only
+// counts if its channel is used, so what one dye costs depends on where the others are.
+type Search {
+  signals: read Signals,
+  limit: Limit,
+  current: Assignment,
+  best: Assignment,
+  best_cost: Cost,
+  steps_left: Int,
+}
+
+// The dyes before `dye` are decided, at a cost of `so_far`, and `spare` more may be left out.
+fn Search.explore(edit self, dye: Size, so_far: Cost, spare: Int) {
+  // Deciding more dyes never lowers a cost, so each of the rest adds at least its cheapest choice.
+  var bound = so_far
+  for later in dye..@signals.dye_count() {
+    choices = @choices(later, dye, spare)
+    cheapest = choices.first() else return
+    bound = bound.plus(cheapest.cost)
+  }
+
+  if bound >= @best_cost { return }
+  if dye == @signals.dye_count() {
+    @best = @current
+    @best_cost = so_far
+    return
+  }
+
+  for choice in @choices(dye, dye, spare) {
+    @current.set(dye, choice.own)
+    @explore(dye + 1, so_far.plus(choice.cost), if choice.own is none { spare - 1 } else { spare })
+    @current.set(dye, none)
+  }
+}
+
+// Returns what can be done with a dye once the first `decided` dyes are decided, cheapest first.
+fn Search.choices(edit self, dye: Size, decided: Size, spare: Int) -> List<Choice> {
+  @steps_left -= (decided + 1) * (@signals.channel_count + 1)
+  if @steps_left < 0 { fail OutOfSteps {} }
+
+  var choices = List<Choice>()
+  for channel in 0..@signals.channel_count {
+    if @signals.is_usable(dye, channel) and not @current.is_used(channel) {
+      choices.push(Choice { own: channel, cost: @added_cost(dye, channel, decided) })
+    }
+  }
+
+  if spare > 0 {
+    choices.push(Choice { own: none, cost: @added_cost(dye, none, decided) })
+  }
+
+  choices.sort_by(choice => choice.cost)
+  choices
+}
+
+// The dye's dimness, and its leaks to and from the first `decided` dyes.
+fn Search.added_cost(self, dye: Size, own: Size?, decided: Size) -> Cost {
+  var cost = Cost {}
+  if own is some(channel) { cost.dimness = dimness(@signals.by_dye[dye][channel]) }
+  for other, others_own in @current.channel_of[..decided] {
+    if others_own is some(channel) { cost.excess += @excess(dye, own, channel) }
+    if own is some(channel) { cost.excess += @excess(other, others_own, channel) }
+  }
+
+  cost
+}
+
+fn Search.excess(self, dye: Size, own: Size?, channel: Size) -> Int {
+  percent = leaks.crosstalk(@signals.by_dye[dye][channel], leaks.reference(@signals, dye, own))
+  max((percent - @limit).units, 0)
 }

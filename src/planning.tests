@@ -1,6 +1,8 @@
 import ./fixtures { in_percent }
 
-fn channels_for(rows: [List<Int>]) -> List<Size?> { brightest(in_percent(rows)).channel_of }
+fn channels_for(rows: [List<Int>], limit: Limit = 5) -> List<Size?> {
+  plan(in_percent(rows), limit).assignment.channel_of
+}
 
 test "each dye gets the channel that sees it best" {
   expect channels_for([[2, 60, 0], [50, 9, 0], [0, 0, 30]]) == [1, 0, 2]
@@ -22,4 +24,85 @@ test "a dye is left out if it has no usable channel, or if they've run out" {
 
 test "dyes that can't be told apart still get different channels" {
   expect channels_for([[30, 30], [30, 30]]) is [some(a), some(b)] and a != b
+}
+
+// The first dye has a wide channel and a narrow one, and only the wide one sees the second dye.
+const wide_or_narrow: List<List<Int>> = [[60, 30, 0], [10, 0, 50]]
+
+test "a dimmer channel is taken to escape a leak, but only one that's above the limit" {
+  expect channels_for(wide_or_narrow, limit: 5) == [1, 2]
+  expect channels_for(wide_or_narrow, limit: 20) == [0, 2]
+}
+
+test "a search that runs out of steps says so, and still places every dye" (steps: u8) {
+  result = plan(in_percent(wide_or_narrow), 5, steps)
+  expect result.assignment.left_out_count() == 0
+  if result.is_best { expect result.assignment.channel_of == [1, 2] }
+  if steps == 0 { expect not result.is_best }
+}
+
+// Every way to give `dyes` dyes different channels, or none.
+fn all_assignments(dyes: Int, channels: Int) -> List<List<Size?>> {
+  if dyes == 0 { return [[]] }
+  var all = List<List<Size?>>()
+  for fewer in all_assignments(dyes - 1, channels) {
+    all.push(fewer + [none])
+    for channel in 0..channels {
+      if not fewer.has(channel) { all.push(fewer + [some(channel)]) }
+    }
+  }
+
+  all
+}
+
+// The dyes left out, the tenths of a percent above the limit, and the product of the signals.
+// Returns none if a dye has a channel that doesn't see it.
+fn plain_score(rows: [List<Int>], channel_of: [Size?], limit: Int) -> (Int, Int, Int)? {
+  var left_out = 0, excess = 0, product = 1
+  for dye, row in rows {
+    var whole = max(row.max() else 0, 1)
+    if channel_of[dye] is some(own) {
+      if row[own] == 0 { return none }
+      whole = row[own]
+      product *= whole
+    } else {
+      left_out += 1
+    }
+
+    for channel, signal in row {
+      if channel_of.has(channel) and channel_of[dye] != channel {
+        excess += max((signal * 1000).ceil_div(whole) - limit * 10, 0)
+      }
+    }
+  }
+
+  (left_out, excess, product)
+}
+
+type Count = Int where 1 <= it <= 5
+type Strength = Int where 0 <= it <= 7
+type WholePercent = Int where 0 <= it <= 100
+
+test "no assignment beats the one that's chosen" (
+  dyes: Count,
+  channels: Count,
+  cells: [Strength; 25],
+  limit: WholePercent,
+) {
+  percents = [0, 0, 1, 2, 5, 20, 45, 90]
+  rows = List.filled_by(
+    dyes,
+    dye => List.filled_by(channels, channel => percents[cells[dye * 5 + channel]]),
+  )
+  chosen = plan(in_percent(rows), Limit.units(limit * 10))
+  expect chosen.is_best
+  (left_out, excess, product) = plain_score(rows, chosen.assignment.channel_of, limit)
+    else panic("a dye was given a channel that doesn't see it")
+  for other in all_assignments(dyes, channels) {
+    score = plain_score(rows, other, limit) else continue
+    expect (left_out, excess) <= (score.0, score.1)
+
+    // Each signal's brightness is rounded to 0.1%.
+    if (left_out, excess) == (score.0, score.1) { expect product * 1005 >= score.2 * 1000 }
+  }
 }

@@ -20,9 +20,15 @@ pub fn Report.new(take optics: Optics, limit: Limit, min_signal: MinSignal) -> R
   claim result.warnings.starts_with(result.optics.warnings())
 
   estimates = Signals.estimate(optics, min_signal)
-  assignment = planning.brightest(estimates)
+  planning.Plan { assignment, is_best } = planning.plan(estimates, limit)
   found = leaks.find(estimates, assignment, limit)
-  warnings = optics.warnings()
+  var warnings = optics.warnings()
+  if not is_best {
+    warnings.push(
+      "There were too many ways to assign these dyes to try them all. Another may leak less."
+    )
+  }
+
   Report { optics, signals: estimates, assignment, limit, leaks: found, warnings }
 }
 
