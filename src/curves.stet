@@ -199,3 +199,7 @@ fn multiply_by_line(edit coefficients: List<F64>, left: F64, right: F64) {
     coefficients[i] = (1.0 - share) * left * coefficients[i] + share * right * previous
   }
 }
+
+pub fn Curve.peak(self) -> Nanometers {
+  (@samples.max_by(sample => sample.level) else panic("a curve has samples")).wavelength
+}

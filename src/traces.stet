@@ -1,0 +1,62 @@
+// Turns curves into few enough points to draw.
+import ./curves { Curve, Nanometers, Sample, Span }
+
+// About one for each pixel of the widest plot.
+const columns = 1000
+
+// Returns the product of the curves, over the part of `wanted` that they all cover.
+pub fn of_product(factors: [Curve], wanted: Span) -> List<Sample> {
+  // Between two corners a product can bend, so there's a point in each column as well.
+  var points = curves.corners(factors, wanted)
+  width = (wanted.high - wanted.low).units
+  for column in 0..columns {
+    points.push(wanted.low + Nanometers.units(width * column / columns))
+  }
+
+  points.sort()
+  points.dedup()
+
+  samples = points.filter_map(wavelength => Sample {
+    wavelength,
+    level: try product_at(factors, wavelength),
+  })
+
+  thinned(samples, Nanometers.units(width / columns + 1))
+}
+
+fn product_at(factors: [Curve], point: Nanometers) -> F64? {
+  var product = 1.0
+  for factor in factors {
+    if not factor.span.has(point) { return none }
+    product *= factor.level_at(point)
+  }
+
+  product
+}
+
+// Keeps the ends and the extremes of each column, so that a narrow spike or notch still shows, and
+// only the ends of a flat stretch.
+fn thinned(samples: [Sample], column_width: Nanometers) -> List<Sample> {
+  var kept = List<Sample>()
+  for column in samples.chunks_by(sample => sample.wavelength.units / column_width.units) {
+    lowest = column.find_min_by(sample => sample.level)
+    highest = column.find_max_by(sample => sample.level)
+    for i, sample in column {
+      if i != 0 and i != column.size - 1 and lowest != i and highest != i { continue }
+      if kept.last_items(2) is [a, b] and a.level == b.level == sample.level { _ = kept.pop() }
+      kept.push(sample)
+    }
+  }
+
+  kept
+}
+
+pub fn height(trace: [Sample]) -> F64 { trace.max_by(sample => sample.level)?.level else 0.0 }
+
+// Returns the span in which the trace reaches `share` of its height, or none if it's flat at 0.
+pub fn span_above(trace: [Sample], share: F64) -> Span? {
+  cutoff = height(trace) * share
+  first = try trace.first_where(sample => sample.level >= cutoff and sample.level > 0.0)
+  last = try trace.last_where(sample => sample.level >= cutoff and sample.level > 0.0)
+  Span { low: first.wavelength, high: last.wavelength }
+}
