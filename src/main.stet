@@ -2,13 +2,14 @@
 import cli
 import io
 import system
+import ./chart
 import ./facility
 import ./leaks { Limit }
 import ./reports { Report }
 import ./sheets { Mistake }
 import ./signals { MinSignal }
 
-// Assigns fluorescent dyes to a microscope's channels.
+// Assigns fluorescent dyes to a microscope's channels, and charts their spectra and leaks as SVG.
 data Options {
   folder: cli.File,           // the folder with channels.csv, filters/ and dyes/
   dyes: List<Text>,           // the dyes in the sample
@@ -31,6 +32,9 @@ fn main() -> u8 {
 
   report = Report.new(optics, options.limit, options.min_signal)
   for line in report.lines() { io.print_error(line) }
+  io.write_stdout(chart.svg(report)) catch e {
+    return io.report(3, "spectra: the chart was lost: {e}")
+  }
 
   0
 }

@@ -64,6 +64,18 @@ pub fn Report.describe_leak(self, leak: Leak) -> Text {
   "{@dye_name(leak.dye)} leaks {leak.percent}% into {@channel_name(leak.channel)}, {victim}."
 }
 
+pub fn Report.summary(self) -> Text {
+  dyes = @optics.dyes.size
+  placed = dyes - @assignment.left_out_count()
+  warnings = if @warnings.is_empty() {
+    ""
+  } else {
+    " {@warnings.size.with_noun("warning", "warnings")}."
+  }
+
+  "{placed} of {dyes.with_noun("dye", "dyes")} assigned. {@leaks_heading()}.{warnings}"
+}
+
 // The report for a terminal.
 pub fn Report.lines(self) -> List<Text> {
   var lines = List.filled_by(@optics.dyes.size, dye => @describe_dye(dye))

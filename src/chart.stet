@@ -1,0 +1,34 @@
+// Puts the parts of the chart on one page.
+import markup
+import ./drawing { Block, px, stacked }
+import ./overlay
+import ./reports { Report }
+
+const style: Html = embed "style.html"
+const margin = 32.0
+
+pub fn svg(report: Report) -> Text {
+  span = overlay.shown_span(report.optics)
+  page =
+    stacked([title(report), overlay.absorption(report, span), overlay.emission(report, span)], 24.0)
+  (width, height) = (px(page.width + 2.0 * margin), px(page.height + 2.0 * margin))
+  document: Html = """
+    <svg xmlns="http://www.w3.org/2000/svg" width="{width}" height="{height}" viewBox="0 0 {width} {height}">
+    <title>Dye and filter spectra</title>
+    {style}
+    <rect class="page" width="{width}" height="{height}"/>
+    {drawing.moved(page.body, margin, margin)}</svg>
+
+    """
+  document.xml()
+}
+
+fn title(report: Report) -> Block {
+  Block {
+    body: """
+      <text class="title" y="20">Dye and filter spectra</text>
+      <text class="note" y="42">{report.summary()}</text>
+      """,
+    height: 46.0,
+  }
+}

@@ -1,0 +1,115 @@
+// The two wide plots: absorption against the lasers, and emission against the filters.
+import markup
+import ./curves { Curve, Nanometers, Span }
+import ./drawing { Block, Label, Plot, axis_height, heading, label_rows, page_width, stacked }
+import ./optics { Channel, Dye, Optics }
+import ./palette
+import ./reports { Report }
+import ./traces
+
+// The wavelengths that the chart shows: every laser and absorption peak, all of every dye's glow,
+// and so of every leak, and the start of each channel's band.
+pub fn shown_span(optics: Optics) -> Span {
+  var span = optics.laser_span
+  for dye in optics.dyes {
+    span = span.joined(dye.glow()).joined(Span.at(dye.absorption.peak()))
+  }
+
+  for channel in optics.channels {
+    if band_of(channel, optics.window) is some(band) { span = span.joined(Span.at(band.low)) }
+  }
+
+  Span { low: span.low - 30, high: span.high + 15 }
+}
+
+// Where a channel passes at least half of its best.
+pub fn band_of(channel: Channel, within: Span) -> Span? {
+  traces.span_above(traces.of_product(channel.filters, within), 0.5)
+}
+
+pub fn dye_color(dye: Dye) -> Text { palette.hex_of(dye.emission.peak()) }
+
+pub fn absorption(report: Report, span: Span) -> Block {
+  plot = Plot { id: 0, span, width: page_width, height: 150.0, top_level: 1.04 }
+  var parts: List<Html> = [plot.frame()], names = List<Label>()
+  for dye in report.optics.dyes {
+    parts.push(spectrum(plot, dye, dye.absorption, 0.22))
+    names.push(Label { text: dye.name, x: plot.x(dye.absorption.peak()), color: dye_color(dye) })
+  }
+
+  var lasers = List<Label>()
+  for laser in Set.of(report.optics.channels.flat_map(channel => channel.lasers)) {
+    (x, color) = (plot.x(laser), palette.hex_of(laser))
+    parts.push(
+      "<line class=\"laser\" x1=\"{x}\" x2=\"{x}\" y2=\"{plot.height}\" stroke=\"{color}\"/>"
+    )
+    lasers.push(Label { text: "{curves.number_text(laser)} nm laser", x, color })
+  }
+
+  title = heading(
+    "Absorption and lasers",
+    "Each curve is scaled to its peak. A dotted line wasn't measured.",
+  )
+  panel(title, names, plot, parts, lasers)
+}
+
+pub fn emission(report: Report, span: Span) -> Block {
+  plot = Plot { id: 1, span, width: page_width, height: 250.0, top_level: 1.03 }
+  var parts: List<Html> = [plot.frame()], bands = List<Label>()
+  for channel in report.optics.channels {
+    parts.push(filter_shape(plot, channel))
+    band = band_of(channel, span) else continue
+    (left, right) = (plot.x(band.low), plot.x(band.high))
+    bands.push(Label {
+      text: channel.name,
+      x: (left + right) / 2.0,
+      color: "#c9d1e3",
+      mark_width: max(right - left, 2.0),
+    })
+  }
+
+  var names = List<Label>()
+  for dye in report.optics.dyes {
+    parts.push(spectrum(plot, dye, dye.emission, 0.42))
+    names.push(Label { text: dye.name, x: plot.x(dye.emission.peak()), color: dye_color(dye) })
+  }
+
+  title = heading("Emission and channels", "Gray is what a channel's filters pass.")
+  panel(title, names, plot, parts, bands)
+}
+
+fn panel(title: Block, above: [Label], plot: Plot, parts: [Html], below: [Label]) -> Block {
+  body = Block { body: Html.join(parts), height: plot.height + axis_height }
+  stacked([title, label_rows(above), body, label_rows(below)], 3.0)
+}
+
+fn spectrum(plot: Plot, dye: Dye, curve: Curve, opacity: F64) -> Html {
+  fill = plot.rainbow(traces.of_product([curve], plot.span), opacity)
+  "{fill}<g class=\"dye\" stroke=\"{dye_color(dye)}\">{outline(plot, [curve])}</g>\n"
+}
+
+pub fn filter_shape(plot: Plot, channel: Channel) -> Html {
+  area = plot.area(traces.of_product(channel.filters, plot.span))
+  "<g class=\"filter\"><polygon points=\"{area}\"/>{outline(plot, channel.filters)}</g>\n"
+}
+
+// Draws the product of the curves, with dots wherever one of them is a guess.
+fn outline(plot: Plot, factors: [Curve]) -> Html {
+  var low = plot.span.low, high = plot.span.high, lines = List<Html>()
+  for factor in factors {
+    low = max(low, factor.measured.low)
+    high = min(high, factor.measured.high)
+  }
+
+  if factors.any(factor => factor.span != factor.measured) {
+    lines.push(
+      "<polyline class=\"guess\" points=\"{plot.line(traces.of_product(factors, plot.span))}\"/>"
+    )
+  }
+
+  if low <= high {
+    lines.push("<polyline points=\"{plot.line(traces.of_product(factors, Span { low, high }))}\"/>")
+  }
+
+  Html.join(lines)
+}
