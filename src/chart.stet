@@ -1,5 +1,6 @@
 // Puts the parts of the chart on one page.
 import markup
+import ./detectors
 import ./drawing { Block, px, stacked }
 import ./overlay
 import ./reports { Report }
@@ -9,13 +10,21 @@ const margin = 32.0
 
 pub fn svg(report: Report) -> Text {
   span = overlay.shown_span(report.optics)
-  page =
-    stacked([title(report), overlay.absorption(report, span), overlay.emission(report, span)], 24.0)
+  page = stacked(
+    [
+      title(report),
+      overlay.absorption(report, span),
+      overlay.emission(report, span),
+      detectors.close_ups(report, span),
+    ],
+    24.0,
+  )
   (width, height) = (px(page.width + 2.0 * margin), px(page.height + 2.0 * margin))
   document: Html = """
     <svg xmlns="http://www.w3.org/2000/svg" width="{width}" height="{height}" viewBox="0 0 {width} {height}">
     <title>Dye and filter spectra</title>
     {style}
+    {drawing.hatch_pattern()}
     <rect class="page" width="{width}" height="{height}"/>
     {drawing.moved(page.body, margin, margin)}</svg>
 

@@ -1,4 +1,5 @@
 import ./fixtures { band, channel, curve, dye }
+import ./leaks { Limit }
 import ./optics { Channel, Dye, Optics }
 
 fn chart_of(dyes: [Dye], channels: [Channel]) -> Text {
@@ -23,4 +24,72 @@ test "a name can't add markup" {
   picture = chart_of([dye("<b>&\u{1}", 490, 510)], [channel("<b>", [488], [band(500, 550)])])
   expect picture.contains("&lt;b&gt;&amp;") and not picture.contains("<b>")
   expect not picture.contains("\u{1}")
+}
+
+// The corners of each shape that shades the leak with this description, first in the emission plot
+// and then in the channel's close-up.
+fn shades(picture: Str, description: Str) -> List<List<(F64, F64)>> {
+  parts = picture.split_text("<g class=\"leak\"><title>{description}</title>").list()
+  parts[1..].map(part => corners_after(part, `points="`))
+}
+
+fn corners_after(text: Str, marker: Str) -> List<(F64, F64)> {
+  rest = text.cut_text(marker).1 else panic("there's no {marker}")
+  rest.cut('"').0.words().map(pair => {
+    [some(x), some(y)] =
+      pair.split(',').map(number => number.to_float()) else panic("a bad point: {pair}")
+    (x, y)
+  })
+}
+
+fn area_within(corners: [(F64, F64)]) -> F64 {
+  var twice = 0.0
+  for i, (x, y) in corners {
+    (next_x, next_y) = corners[(i + 1) % corners.size]
+    twice += x * next_y - next_x * y
+  }
+
+  twice.abs() / 2.0
+}
+
+test "in a close-up, a leak's area is to the own dye's as the leak is to 100%" {
+  channels = [channel("Green", [490], [band(470, 560)]), channel("Red", [550], [band(580, 700)])]
+  report = Report.new(Optics.new([dye("GFP", 490, 520), dye("Cy3", 525, 580)], channels), 5, 1)
+  [leak] = report.leaks else panic("only Cy3 leaks")
+  picture = svg(report)
+  [_, shade] = shades(picture, report.describe_leak(leak)) else panic("it's shaded twice")
+  own_shape = picture.cut_text(`" fill="url(#rainbow2)" opacity`).0.cut_last('<').1 else ""
+  ratio = area_within(shade) / area_within(corners_after("{own_shape}\"", `points="`))
+  expect (ratio * 1000.0 - F64(leak.percent.units)).abs() < 3.0
+}
+
+// Up to four dyes and four channels, close enough together to overlap.
+data Setup { dyes: [(u8, u8); 4], channels: [(u8, u8, u8); 4], dye_count: u8, channel_count: u8 }
+
+fn Setup.optics(self) -> Optics {
+  dyes = List.filled_by(1 + @dye_count % 4, i => {
+    absorbs = 480 + Int(@dyes[i].0 % 64)
+    dye("Dye {i}", absorbs, absorbs + Int(@dyes[i].1 % 64))
+  })
+
+  channels = List.filled_by(1 + @channel_count % 4, i => {
+    (laser, low) = (480 + Int(@channels[i].0 % 64), 490 + Int(@channels[i].1 % 128))
+    channel("Channel {i}", [laser], [band(low, low + 1 + Int(@channels[i].2))])
+  })
+
+  Optics.new(dyes, channels)
+}
+
+test "every leak is shaded inside the page, and nothing else is" (setup: Setup, limit: Limit) {
+  report = Report.new(setup.optics(), limit, 1)
+  picture = svg(report)
+  expect picture.count(`class="leak"`) == 2 * report.leaks.size
+  expect not picture.contains("NaN") and not picture.contains("inf")
+  for leak in report.leaks {
+    shapes = shades(picture, report.describe_leak(leak))
+    expect shapes.size == 2
+    for corners in shapes {
+      expect corners.size >= 3 and corners.all(((x, y)) => 0.0 <= x <= 1040.0 and 0.0 <= y <= 250.0)
+    }
+  }
 }

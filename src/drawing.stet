@@ -127,3 +127,17 @@ pub fn label_rows(labels: [Label]) -> Block {
 
   Block { body: Html.join(parts), height: F64(row_ends.size) * row_height }
 }
+
+// The page has to have this once, for `hatched`.
+pub fn hatch_pattern() -> Html {
+  """
+    <pattern id="hatch" width="5" height="5" patternUnits="userSpaceOnUse" patternTransform="rotate(45)">
+    <rect width="5" height="5" fill="#0e1119" opacity="0.55"/><rect width="1.6" height="5" fill="#fff"/>
+    </pattern>
+    """
+}
+
+// The outline keeps even a very thin area in sight.
+pub fn hatched(points: Str, color: Str) -> Html {
+  "<polygon class=\"hatched\" points=\"{points}\" fill=\"url(#hatch)\" stroke=\"{color}\"/>"
+}

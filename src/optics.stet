@@ -84,9 +84,13 @@ pub fn Optics.excitation(self, dye: Size, channel: Size) -> F64 {
 
 // What a channel sees of a dye, where 1 is all of its light under one laser at its peak.
 pub fn Optics.signal(self, dye: Size, channel: Size) -> F64 {
-  emitted = curves.area_of_product([@dyes[dye].emission], @window)
   passed = curves.area_of_product(@light_path(dye, channel), @window)
-  @excitation(dye, channel) * passed / emitted
+  @excitation(dye, channel) * passed / @emitted(dye)
+}
+
+// The area under a dye's emission.
+pub fn Optics.emitted(self, dye: Size) -> F64 {
+  curves.area_of_product([@dyes[dye].emission], @window)
 }
 
 // The curves whose product is the light from a dye that reaches a channel's detector.

@@ -1,7 +1,8 @@
 // The two wide plots: absorption against the lasers, and emission against the filters.
 import markup
-import ./curves { Curve, Nanometers, Span }
+import ./curves { Curve, Sample, Span }
 import ./drawing { Block, Label, Plot, axis_height, heading, label_rows, page_width, stacked }
+import ./leaks { Leak }
 import ./optics { Channel, Dye, Optics }
 import ./palette
 import ./reports { Report }
@@ -74,8 +75,32 @@ pub fn emission(report: Report, span: Span) -> Block {
     names.push(Label { text: dye.name, x: plot.x(dye.emission.peak()), color: dye_color(dye) })
   }
 
-  title = heading("Emission and channels", "Gray is what a channel's filters pass.")
+  for leak in report.leaks {
+    parts.push(shade(plot, report, leak, leaked_light(report.optics, leak, span)))
+  }
+
+  title = heading(
+    "Emission and channels",
+    "Gray is what a channel's filters pass. Hatching is light that leaks into a wrong channel.",
+  )
   panel(title, names, plot, parts, bands)
+}
+
+// The part of a dye's emission that reaches the wrong detector. It's lowered where that channel's
+// lasers excite the dye less than another's do, so it always lies under the dye's curve.
+fn leaked_light(optics: Optics, leak: Leak, span: Span) -> List<Sample> {
+  var strongest = 0.0
+  for channel in 0..optics.channels.size {
+    strongest = max(strongest, optics.excitation(leak.dye, channel))
+  }
+
+  trace = traces.of_product(optics.light_path(leak.dye, leak.channel), span)
+  traces.scaled(trace, optics.excitation(leak.dye, leak.channel) / strongest)
+}
+
+pub fn shade(plot: Plot, report: Report, leak: Leak, trace: [Sample]) -> Html {
+  area = drawing.hatched(plot.area(traces.trimmed(trace)), dye_color(report.optics.dyes[leak.dye]))
+  "<g class=\"leak\"><title>{report.describe_leak(leak)}</title>{area}</g>\n"
 }
 
 fn panel(title: Block, above: [Label], plot: Plot, parts: [Html], below: [Label]) -> Block {

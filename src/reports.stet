@@ -3,7 +3,7 @@ import ./assignments { Assignment }
 import ./leaks { Leak, Limit }
 import ./optics { Optics }
 import ./planning
-import ./signals { MinSignal, Percent, Signals }
+import ./signals { MinSignal, Percent, Signal, Signals }
 
 pub type Report {
   pub readonly optics: Optics,
@@ -35,6 +35,11 @@ pub fn Report.new(take optics: Optics, limit: Limit, min_signal: MinSignal) -> R
 pub fn Report.dye_name(self, dye: Size) -> Str { @optics.dyes[dye].name }
 
 pub fn Report.channel_name(self, channel: Size) -> Str { @optics.channels[channel].name }
+
+// The signal that a dye's cross-talk is a percentage of.
+pub fn Report.reference(self, dye: Size) -> Signal {
+  leaks.reference(@signals, dye, @assignment.channel_of[dye])
+}
 
 pub fn Report.describe_dye(self, dye: Size) -> Text {
   if @assignment.channel_of[dye] is some(channel) {

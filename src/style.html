@@ -5,12 +5,14 @@ svg { font: 13px Helvetica, Arial, sans-serif; fill: #e8ecf5 }
 .grid { stroke: #252c3d }
 .title { font-size: 24px; font-weight: bold }
 .heading { font-size: 16px; font-weight: bold }
+.name { font-weight: bold }
 .note, .tick { fill: #98a2b8 }
 .tick { font-size: 11px; text-anchor: middle }
 .label { text-anchor: middle }
 polyline { fill: none; stroke-linejoin: round }
 .guess { stroke-dasharray: 2 4 }
 .dye { stroke-width: 1.8 }
+.hatched { stroke-width: 2; stroke-linejoin: round }
 .laser { stroke-width: 3 }
 .filter polygon { fill: #c9d1e3; opacity: 0.1 }
 .filter polyline { stroke: #8590a8 }

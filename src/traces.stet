@@ -6,8 +6,9 @@ const columns = 1000
 
 // Returns the product of the curves, over the part of `wanted` that they all cover.
 pub fn of_product(factors: [Curve], wanted: Span) -> List<Sample> {
-  // Between two corners a product can bend, so there's a point in each column as well.
+  // Between two corners a product can bend, so there's a point halfway, and one in each column.
   var points = curves.corners(factors, wanted)
+  for i in 1..points.size { points.push((points[i - 1] + points[i]).div(2, :down)) }
   width = (wanted.high - wanted.low).units
   for column in 0..columns {
     points.push(wanted.low + Nanometers.units(width * column / columns))
@@ -59,4 +60,15 @@ pub fn span_above(trace: [Sample], share: F64) -> Span? {
   first = try trace.first_where(sample => sample.level >= cutoff and sample.level > 0.0)
   last = try trace.last_where(sample => sample.level >= cutoff and sample.level > 0.0)
   Span { low: first.wavelength, high: last.wavelength }
+}
+
+pub fn scaled(trace: [Sample], factor: F64) -> List<Sample> {
+  trace.map(sample => Sample { ..sample, level: sample.level * factor })
+}
+
+// Leaves off the ends where the trace is 0, but for the points that it rises from.
+pub fn trimmed(trace: [Sample]) -> [Sample] {
+  first = trace.find_where(sample => sample.level > 0.0) else return trace
+  last = trace.find_last_where(sample => sample.level > 0.0) else return trace
+  trace[max(first - 1, 0)..min(last + 2, trace.size)]
 }

@@ -22,3 +22,9 @@ test "a fine curve is thinned, and keeps a spike of one sample" {
   expect trace.size <= 4 * (columns + 1)
   expect span_above(trace, 0.5) == Span.at(556.685)
 }
+
+test "two edges that overlap by less than a column still show" {
+  up = curve(:emission, [(100, 0.0), (503, 0.0), (504, 1.0), (9000, 1.0)])
+  down = curve(:transmission, [(100, 1.0), (503, 1.0), (504, 0.0), (9000, 0.0)])
+  expect height(of_product([up, down], span(100, 9000))) == 0.25
+}
