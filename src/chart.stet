@@ -4,21 +4,22 @@ import ./detectors
 import ./drawing { Block, px, stacked }
 import ./overlay
 import ./reports { Report }
+import ./tables
 
 const style: Html = embed "style.html"
 const margin = 32.0
 
 pub fn svg(report: Report) -> Text {
   span = overlay.shown_span(report.optics)
-  page = stacked(
-    [
-      title(report),
-      overlay.absorption(report, span),
-      overlay.emission(report, span),
-      detectors.close_ups(report, span),
-    ],
-    24.0,
-  )
+  var blocks: List<Block> = [
+    title(report),
+    overlay.absorption(report, span),
+    overlay.emission(report, span),
+    detectors.close_ups(report, span),
+    tables.crosstalk(report),
+  ]
+  blocks.append(tables.lists(report))
+  page = stacked(blocks, 24.0)
   (width, height) = (px(page.width + 2.0 * margin), px(page.height + 2.0 * margin))
   document: Html = """
     <svg xmlns="http://www.w3.org/2000/svg" width="{width}" height="{height}" viewBox="0 0 {width} {height}">

@@ -9,15 +9,16 @@ fn chart_of(dyes: [Dye], channels: [Channel]) -> Text {
 test "the chart names each dye, laser and channel, and gives a dye the color of its glow" {
   picture = chart_of([dye("GFP", 490, 510)], [channel("Green", [488], [band(500, 550)])])
   expect picture.starts_with("<svg xmlns=") and picture.ends_with("</svg>\n")
-  expect picture.count(`fill="#28e673">GFP</text>`) == 2
+  expect picture.count(`fill="#28e673">GFP</text>`) == 3  // In two plots and the table.
   expect picture.contains(">488 nm laser<") and picture.contains(">Green<")
   expect not picture.contains(`class="guess"`)
 }
 
-test "the part of a curve that wasn't measured is dotted" {
+test "the part of a curve that wasn't measured is dotted, and its warning is on the chart" {
   short = curve(:transmission, [(490, 0.0), (500, 1.0), (520, 1.0)])
-  expect chart_of([dye("GFP", 490, 510)], [channel("Green", [488], [short])])
-    .contains(`class="guess"`)
+  picture = chart_of([dye("GFP", 490, 510)], [channel("Green", [488], [short])])
+  expect picture.contains(`class="guess"`)
+  expect picture.contains(">The transmission of X was only measured from 490 to 520 nm.")
 }
 
 test "a name can't add markup" {
@@ -80,12 +81,19 @@ fn Setup.optics(self) -> Optics {
   Optics.new(dyes, channels)
 }
 
-test "every leak is shaded inside the page, and nothing else is" (setup: Setup, limit: Limit) {
+test "every leak is shaded, listed and marked in the table, and nothing else is" (
+  setup: Setup,
+  limit: Limit,
+) {
   report = Report.new(setup.optics(), limit, 1)
   picture = svg(report)
   expect picture.count(`class="leak"`) == 2 * report.leaks.size
+  expect picture.count(`class="listed"`) == report.leaks.size
+  expect picture.count(`leak-cell"`) + picture.count(`harmless-cell"`) == report.leaks.size
+  expect picture.count(`class="left-out"`) == report.assignment.left_out_count()
   expect not picture.contains("NaN") and not picture.contains("inf")
   for leak in report.leaks {
+    expect picture.contains("class=\"listed\" y=\"14\">{report.describe_leak(leak)}<")
     shapes = shades(picture, report.describe_leak(leak))
     expect shapes.size == 2
     for corners in shapes {

@@ -16,4 +16,13 @@ polyline { fill: none; stroke-linejoin: round }
 .laser { stroke-width: 3 }
 .filter polygon { fill: #c9d1e3; opacity: 0.1 }
 .filter polyline { stroke: #8590a8 }
+.cell text { text-anchor: middle }
+.quiet-cell rect { fill: #161b27 }
+.quiet-cell text { fill: #98a2b8 }
+.own-cell rect { fill: #1d4d3b }
+.leak-cell rect { fill: #b3263a }
+.leak-cell text { font-weight: bold }
+.harmless-cell rect { fill: #2a1c27; stroke: #b3263a }
+.left-out { fill: #ff9aa5 }
+.warning { fill: #f2cc72 }
 </style>
