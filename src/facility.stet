@@ -18,6 +18,13 @@ pub fn load(folder: Path, dye_names: [Text]) -> Optics {
   Optics.new(chosen.map(name => load_dye(folder, name)), channels)
 }
 
+// Whether saving to `path` could replace a file that the staff keep.
+pub fn is_measurement(folder: Path, path: Path) -> Bool {
+  io.is_same_file(path, "{folder}/channels.csv")
+    or io.is_within(path, "{folder}/filters")
+    or io.is_within(path, "{folder}/dyes")
+}
+
 // Finds each name that the visitor typed among those on offer, in whatever case.
 fn choose_dyes(listed: [Text], typed: [Text]) -> List<Text> {
   offered = listed.filter(name => not name.starts_with("."))

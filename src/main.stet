@@ -1,10 +1,13 @@
-// spectra FOLDER DYE...
+// spectra FOLDER DYE... [-o FILE]
+//
+// The chart goes to standard output or the file, and a summary to standard error.
 import cli
 import io
 import system
 import ./chart
 import ./facility
 import ./leaks { Limit }
+import ./optics { Optics }
 import ./reports { Report }
 import ./sheets { Mistake }
 import ./signals { MinSignal }
@@ -13,27 +16,45 @@ import ./signals { MinSignal }
 data Options {
   folder: cli.File,           // the folder with channels.csv, filters/ and dyes/
   dyes: List<Text>,           // the dyes in the sample
+  out: cli.File?,             // where to save the chart, in place of printing it
   limit: Limit = 5,           // the percentage of cross-talk above which it's a leak
   min_signal: MinSignal = 1,  // the percentage of a dye's light that its channel has to see
 }
 
-Options is cli.Cli { folder as "FOLDER", dyes as "DYE" }
+Options is cli.Cli {
+  folder as "FOLDER",
+  dyes as "DYE",
+  out as "-o --out",
+  limit as "--limit PERCENT",
+  min_signal as "--min-signal PERCENT"
+}
 
-fn refuse(message: Str) -> u8 { io.report(2, "spectra: {system.unquoted_line(message)}") }
+fn load(options: Options) -> Optics {
+  folder = options.folder.path()
+  if options.out is some(out) and facility.is_measurement(folder, out.path()) {
+    fail Mistake { message: "the chart can't be saved among the measurements" }
+  }
+
+  facility.load(folder, options.dyes)
+}
+
+fn stop(exit_code: u8, message: Str) -> u8 {
+  io.report(exit_code, "spectra: {system.unquoted_line(message)}")
+}
 
 fn main() -> u8 {
   options = cli.read<Options>("spectra") catch e { return cli.report(e) }
-  optics = facility.load(options.folder.path(), options.dyes) catch e {
+  optics = load(options) catch e {
     return match e {
-      Mistake(mistake) => refuse(mistake.message)
-      io.Error(error) => refuse("{error.unquoted()}")
+      Mistake(mistake) => stop(2, mistake.message)
+      io.Error(error) => stop(2, "{error.unquoted()}")
     }
   }
 
   report = Report.new(optics, options.limit, options.min_signal)
   for line in report.lines() { io.print_error(line) }
-  io.write_stdout(chart.svg(report)) catch e {
-    return io.report(3, "spectra: the chart was lost: {e}")
+  io.save_or_print(options.out?.path(), add => add(chart.svg(report))) catch e {
+    return stop(3, "the chart wasn't written: {e.unquoted()}")
   }
 
   0

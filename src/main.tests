@@ -1,5 +1,5 @@
 // These tests run the real main on a simulated machine.
-import server/scenarios { CommandResult, run_command, write_file }
+import server/scenarios { CommandResult, read_file, run_command, write_file }
 
 // The curves are triangles and boxes, so that the signals can be worked out by hand.
 const lab: List<(Text, Text)> = [
@@ -74,5 +74,24 @@ test "a file that's missing or wrong is named" with scenarios {
       == refused("lab/dyes/GFP/emission.csv: line 2: \"x\" isn't a number")
     write_file("lab/channels.csv", "channel,lasers,filters\nBlue,405,blue\n")
     expect run_command("lab Cy3") == refused("lab/filters/blue.csv: no such file or folder")
+  })
+}
+
+test "the saved chart is the one that's printed" with scenarios {
+  in_lab(() => {
+    printed = run_command("lab GFP Cy3")
+    expect printed.exit_code == 0 and printed.stdout.starts_with("<svg")
+    expect run_command("lab GFP Cy3 -o lab/chart.svg") == CommandResult { stderr: printed.stderr }
+    expect read_file("lab/chart.svg") == printed.stdout
+    expect run_command("lab GFP Cy3 -o nowhere/chart.svg").exit_code == 3
+  })
+}
+
+test "the chart is never saved over a measurement" with scenarios {
+  (path, text) = lab[each(0..lab.size)]
+  in_lab(() => {
+    expect run_command("lab GFP -o ./{path}")
+      == refused("the chart can't be saved among the measurements")
+    expect read_file(path) == text
   })
 }
