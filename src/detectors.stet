@@ -104,7 +104,7 @@ fn card(report: Report, index: Size, shown: Span, width: F64) -> Block {
   title = Block {
     body: """
       <text class="name" y="13">{fitted(channel.name, width)}</text>
-      <text class="note" y="30">{fitted("{lasers} nm laser", width)}</text>
+      <text class="note" y="30">{fitted("Lit at {lasers} nm", width)}</text>
       """,
     height: 2.0 * line_height,
   }

@@ -33,52 +33,61 @@ fn cell(report: Report, dye: Size, channel: Size) -> Cell {
   }
 }
 
+// A table that's too wide for the page goes on below, in pieces of equal width.
 pub fn crosstalk(report: Report) -> Block {
-  dye_names = List.filled_by(report.optics.dyes.size, dye => {
-    "{report.dye_name(dye)}{if report.assignment.channel_of[dye] is none { " (no channel)" } else { "" }}"
-  })
+  (dye_count, channel_count) = (report.optics.dyes.size, report.optics.channels.size)
+  left = widest(List.filled_by(dye_count, dye => row_title(report, dye))) + 20.0
+  titles = List.filled_by(channel_count, channel => column_title(report, channel))
+  narrowest = widest(titles + ["signal 100.0%"]) + 12.0
+  most_columns = ((page_width - left) / narrowest).floor().to_int_clamped(1, channel_count)
+  columns = channel_count.ceil_div(channel_count.ceil_div(most_columns))
+  column_width = max(narrowest, (page_width - left) / F64(columns))
 
-  channel_names = List.filled_by(report.optics.channels.size, channel => {
-    "{report.channel_name(channel)}{if report.assignment.is_used(channel) { "" } else { " (unused)" }}"
-  })
+  var blocks: List<Block> = [heading("Cross-talk")]
+  for channels in List.filled_by(channel_count, channel => Size(channel)).chunks(columns) {
+    blocks.push(grid(report, channels, left, column_width))
+  }
 
-  left = px(widest(dye_names) + 20.0)
-  count = F64(channel_names.size)
-  column_width = max(widest(channel_names + ["signal 100.0%"]) + 12.0, (page_width - left) / count)
+  blocks.push(paragraph(key, "note"))
+  stacked(blocks, 8.0)
+}
+
+const key = "Cross-talk is what a channel sees of a dye, as a percentage of what the dye's own "
+  + "channel sees, or its brightest if it has none. A signal of 100% is all of a dye's light, "
+  + "under one laser at its absorption peak."
+
+fn row_title(report: Report, dye: Size) -> Text {
+  note = if report.assignment.channel_of[dye] is none { " (no channel)" } else { "" }
+  "{report.dye_name(dye)}{note}"
+}
+
+fn column_title(report: Report, channel: Size) -> Text {
+  note = if report.assignment.is_used(channel) { "" } else { " (unused)" }
+  "{report.channel_name(channel)}{note}"
+}
+
+fn grid(report: Report, channels: [Size], left: F64, column_width: F64) -> Block {
   var parts = List<Html>()
-  for channel, name in channel_names {
-    x = px(left + (F64(channel) + 0.5) * column_width)
-    parts.push("<text class=\"name label\" x=\"{x}\" y=\"18\">{name}</text>")
+  for column, channel in channels {
+    (x, title) = (px(left + (F64(column) + 0.5) * column_width), column_title(report, channel))
+    parts.push("<text class=\"name label\" x=\"{x}\" y=\"18\">{title}</text>")
   }
 
-  for dye, name in dye_names {
-    var row: List<Html> = [
-      "<text class=\"name\" y=\"18\" fill=\"{overlay.dye_color(report.optics.dyes[dye])}\">{name}</text>",
-    ]
-    for channel in 0..channel_names.size {
-      row.push(
-        moved(
-          drawn(cell(report, dye, channel), column_width),
-          left + F64(channel) * column_width,
-          0.0,
-        )
-      )
+  for index, dye in report.optics.dyes {
+    (top, title) = (F64(index + 1) * row_height, row_title(report, index))
+    color = overlay.dye_color(dye)
+    parts.push("<text class=\"name\" y=\"{top + 18.0}\" fill=\"{color}\">{title}</text>")
+    for column, channel in channels {
+      body = drawn(cell(report, index, channel), column_width)
+      parts.push(moved(body, left + F64(column) * column_width, top))
     }
-
-    parts.push(moved(Html.join(row), 0.0, F64(dye + 1) * row_height))
   }
 
-  grid = Block {
+  Block {
     body: Html.join(parts),
-    height: F64(dye_names.size + 1) * row_height,
-    width: left + count * column_width,
+    height: F64(report.optics.dyes.size + 1) * row_height,
+    width: left + F64(channels.size) * column_width,
   }
-
-  key = paragraph(
-    "Cross-talk is what a channel sees of a dye, as a percentage of what the dye's own channel sees, or its brightest if it has none. A signal of 100% is all of a dye's light, under one laser at its absorption peak.",
-    "note",
-  )
-  stacked([heading("Cross-talk"), grid, key], 6.0)
 }
 
 fn widest(texts: [Text]) -> F64 { texts.map(text => text_width(text)).max() else 0.0 }

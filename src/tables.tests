@@ -20,3 +20,11 @@ test "each cell has its number, and shows whether it's a leak that matters" {
     Cell { text: "33.6%", look: :harmless },
   ]
 }
+
+test "a table with many channels stays on the page, and loses no cell" {
+  channels =
+    List.filled_by(23, i => channel("Channel {i}", [490], [band(470 + 5 * i, 474 + 5 * i)]))
+  table = crosstalk(Report.new(Optics.new([dye("GFP", 490, 520)], channels), 5, 1))
+  expect px(table.width) <= page_width
+  expect table.body.text().count(`class="cell `) == 23
+}
