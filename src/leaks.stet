@@ -41,7 +41,7 @@ spec fn is_listed(found: [Leak], dye: Int, channel: Int) -> Bool {
   any leak in found { leak.dye == dye and leak.channel == channel }
 }
 
-// Returns the leaks above the limit, largest first.
+// Returns the leaks above the limit, largest first, with those into unused channels last.
 pub fn find(signals: Signals, assignment: Assignment, limit: Limit) -> List<Leak> {
   require assignment.channel_of.size == signals.by_dye.size
   require assignment.channel_count == signals.channel_count
@@ -75,7 +75,7 @@ pub fn find(signals: Signals, assignment: Assignment, limit: Limit) -> List<Leak
     found.append(leaks_from(signals, dye, assignment.channel_of[dye], limit))
   }
 
-  found.sort_by(leak => -leak.percent.units)
+  found.sort_by(leak => (not assignment.is_used(leak.channel), -leak.percent.units))
   found
 }
 

@@ -24,3 +24,7 @@ test "a trace of a dye that nothing sees isn't a large leak" {
   faint = Signals { by_dye: [[10_000, 0]], channel_count: 2, min_signal: 1 }
   expect find(faint, Assignment.empty(1, 2), 0) == [Leak { dye: 0, channel: 0, percent: 1 }]
 }
+
+test "leaks that spoil another dye's picture come before those into unused channels" {
+  expect leaks_of([[50, 5, 40], [0, 20, 0]], [0, 1], 5) == [(0, 1, 10), (0, 2, 80)]
+}
