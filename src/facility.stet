@@ -14,7 +14,7 @@ import ./sheets { Mistake }
 
 pub fn load(folder: Path, dye_names: [Text]) -> Optics {
   channels = load_channels(folder)
-  chosen = choose_dyes(io.list_names("{folder}/dyes"), dye_names)
+  chosen = choose_dyes(offered_dyes(folder), dye_names)
   Optics.new(chosen.map(name => load_dye(folder, name)), channels)
 }
 
@@ -25,9 +25,14 @@ pub fn is_measurement(folder: Path, path: Path) -> Bool {
     or io.is_within(path, "{folder}/dyes")
 }
 
+fn offered_dyes(folder: Path) -> List<Text> {
+  io.list("{folder}/dyes")
+    .filter(entry => entry.stat.kind is not :file and not entry.name.starts_with("."))
+    .map(entry => entry.name)
+}
+
 // Finds each name that the visitor typed among those on offer, in whatever case.
-fn choose_dyes(listed: [Text], typed: [Text]) -> List<Text> {
-  offered = listed.filter(name => not name.starts_with("."))
+fn choose_dyes(offered: [Text], typed: [Text]) -> List<Text> {
   choices = "The dyes are: {offered.join(", ")}"
   if typed.is_empty() {
     fail Mistake { message: "name the dyes to chart. {choices}" }

@@ -59,6 +59,7 @@ test "a limit that's out of range is refused" with scenarios {
 
 test "a wrong choice of dyes is refused" with scenarios {
   in_lab(() => {
+    write_file("lab/dyes/Thumbs.db", "This isn't a dye.")
     expect run_command("lab") == refused("name the dyes to chart. The dyes are: Cy3, GFP")
     expect run_command("lab ../x")
       == refused("there's no dye called \"../x\". The dyes are: Cy3, GFP")
