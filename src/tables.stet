@@ -53,8 +53,8 @@ pub fn crosstalk(report: Report) -> Block {
 }
 
 const key = "Cross-talk is what a channel sees of a dye, as a percentage of what the dye's own "
-  + "channel sees, or its brightest if it has none. A signal of 100% is all of a dye's light, "
-  + "under one laser at its absorption peak."
+  + "channel sees. A dye with no channel is measured against its brightest signal, or the minimum "
+  + "signal if that's more. A signal of 100% is all of a dye's light, under one laser at its peak."
 
 fn row_title(report: Report, dye: Size) -> Text {
   note = if report.assignment.channel_of[dye] is none { " (no channel)" } else { "" }
