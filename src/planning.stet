@@ -7,8 +7,8 @@ import ./signals { Signal, Signals }
 // `is_best` is false if the search ran out of steps before it had ruled out every other assignment.
 pub data Plan { assignment: Assignment, is_best: Bool }
 
-// About a second's work. The search is exponential at worst, as with dozens of dyes that all
-// overlap, and a real microscope needs a tiny part of this.
+// About a second's work. The search is exponential at worst, and it takes a dozen overlapping dyes
+// with dozens of channels to use this up.
 const default_steps = 100_000_000
 
 // Chooses by three things, in this order: the most dyes with a channel, the least cross-talk above
@@ -53,6 +53,7 @@ fn brightest(signals: Signals) -> Assignment {
   var assignment = Assignment.empty(signals.dye_count(), signals.channel_count)
   for dye, pick in graph.min_cost_assignment(signals.dye_count(), signals.channel_count, costs) {
     if pick is some(channel) and signals.is_usable(dye, channel) {
+      // allow(slow-guard): the library does not claim that its picks differ, so this checks it.
       assignment.set(dye, Int(channel))
     }
   }
@@ -109,6 +110,7 @@ fn Search.explore(edit self, dye: Size, so_far: Cost, spare: Int) {
   }
 
   for choice in @choices(dye, dye, spare) {
+    // allow(slow-guard): it is one pass over the dyes, and `choices` has just made many.
     @current.set(dye, choice.own)
     @explore(dye + 1, so_far.plus(choice.cost), if choice.own is none { spare - 1 } else { spare })
     @current.set(dye, none)
