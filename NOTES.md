@@ -17,3 +17,19 @@
 5. No dye is left without a channel if there's a way to give them all one, and a dye that is left
    out is named, with its leaks.
 6. The chart is never saved over the staff's measurements.
+
+## Other rules that a user would notice
+- Between two samples, a curve is a straight line, however far apart they are.
+- Absorption has to be measured across all the lasers. Emission and filters have to be measured
+  wherever a chosen dye glows or any filter passes light. A curve that falls short gets a warning,
+  even if it ends at 0, and so does an emission curve that ends above 0.
+- A reading up to 5% of full scale below 0, or above a filter's 100%, is noise and is cut off. One
+  that's further out is refused, as is a wavelength that's repeated or outside 100 to 10,000 nm.
+- Wavelengths are rounded to 0.001 nm. Cross-talk is rounded up to 0.1%, so a leak is listed exactly
+  if the number that's shown is above the limit.
+- A dye with no channel is still in the sample. Its leaks are measured against its brightest signal,
+  or the minimum signal if that's more.
+- Leaks are listed largest first, with those into unused channels last.
+- The search for the least cross-talk stops after about a second's work, with a warning. As many dyes
+  as possible still get a channel.
+- A dye's name may be typed in any case, but only once. channels.csv has to be UTF-8.
