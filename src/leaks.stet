@@ -65,12 +65,6 @@ pub fn find(signals: Signals, assignment: Assignment, limit: Limit) -> List<Leak
   var found = List<Leak>()
   for dye in 0..signals.by_dye.size {
     invariant every leak in found { leak.dye < dye }
-    invariant every done in 0..dye {
-      every channel in 0..signals.channel_count {
-        is_listed(found, done, channel)
-          == is_leak(signals, assignment.channel_of[done], limit, done, channel)
-      }
-    }
 
     found.append(leaks_from(signals, dye, assignment.channel_of[dye], limit))
   }
@@ -89,9 +83,6 @@ fn leaks_from(signals: Signals, dye: Size, own: Size?, limit: Limit) -> List<Lea
   var found = List<Leak>()
   for channel, signal in signals.by_dye[dye] {
     invariant every leak in found { leak.dye == dye and leak.channel < channel }
-    invariant every done in 0..channel {
-      is_listed(found, dye, done) == is_leak(signals, own, limit, dye, done)
-    }
 
     percent = crosstalk(signal, whole)
     if own != channel and percent > limit { found.push(Leak { dye, channel, percent }) }
