@@ -32,4 +32,7 @@
 - Leaks are listed largest first, with those into unused channels last.
 - The search for the least cross-talk stops after about a second's work, with a warning. As many dyes
   as possible still get a channel.
+- The chart isn't saved as channels.csv, or anywhere in filters/ or dyes/. If there's a link in one
+  of those two, the program can't see where it leads, so the only files that it then replaces are
+  earlier charts and empty ones.
 - A dye's name may be typed in any case, but only once. channels.csv has to be UTF-8.

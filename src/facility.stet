@@ -18,11 +18,37 @@ pub fn load(folder: Path, dye_names: [Text]) -> Optics {
   Optics.new(chosen.map(name => load_dye(folder, name)), channels)
 }
 
-// Whether saving to `path` could replace a file that the staff keep.
-pub fn is_measurement(folder: Path, path: Path) -> Bool {
+// Fails if saving to `path` could replace a file that the staff keep.
+pub fn check_output(folder: Path, path: Path) {
+  if is_among_measurements(folder, path) {
+    fail Mistake { message: "the chart can't be saved among the measurements" }
+  }
+
+  // The program may not follow a link out of the folder, so any file could be where one leads.
+  if holds_other_data(path) and has_links(folder) {
+    fail Mistake {
+      message: "{path} isn't a chart, and a link among the measurements may lead to it",
+    }
+  }
+}
+
+fn is_among_measurements(folder: Path, path: Path) -> Bool {
   io.is_same_file(path, "{folder}/channels.csv")
     or io.is_within(path, "{folder}/filters")
     or io.is_within(path, "{folder}/dyes")
+}
+
+// Whether there's a file at `path` with something in it other than a chart.
+fn holds_other_data(path: Path) -> Bool {
+  stat = io.stat(path) else return false
+  if stat.kind is not :file or stat.size == 0 { return false }
+  file = io.open(path) catch io.Error { reason: :denied, .. } { return true }
+  not (file.read_exact(0, 4) is some(start) and start == "<svg".bytes)
+}
+
+fn has_links(folder: Path) -> Bool {
+  entries = io.walk("{folder}/filters", _ => true) + io.walk("{folder}/dyes", _ => true)
+  entries.any(entry => entry.stat.kind is :link)
 }
 
 fn offered_dyes(folder: Path) -> List<Text> {

@@ -31,10 +31,7 @@ Options is cli.Cli {
 
 fn load(options: Options) -> Optics {
   folder = options.folder.path()
-  if options.out is some(out) and facility.is_measurement(folder, out.path()) {
-    fail Mistake { message: "the chart can't be saved among the measurements" }
-  }
-
+  if options.out is some(out) { facility.check_output(folder, out.path()) }
   facility.load(folder, options.dyes)
 }
 

@@ -1,5 +1,6 @@
 // These tests run the real main on a simulated machine.
-import server/scenarios { CommandResult, read_file, run_command, write_file }
+import file_details
+import server/scenarios { CommandResult, main_host, read_file, run_command, write_file }
 
 // The curves are triangles and boxes, so that the signals can be worked out by hand.
 const lab: List<(Text, Text)> = [
@@ -94,5 +95,70 @@ test "the chart is never saved over a measurement" with scenarios {
     expect run_command("lab GFP -o ./{path}")
       == refused("the chart can't be saved among the measurements")
     expect read_file(path) == text
+  })
+}
+
+fn link(at: Path, to: Path) {
+  main_host().run_function(() => file_details.make_symlink(to, at))
+}
+
+test "a measurement can't be reached by a link or by .." with scenarios {
+  (out, folder) = each(
+    ("lab/../lab/channels.csv", "lab"),
+    ("lab/filters/../dyes/Cy3/emission.csv", "lab"),
+    ("lab/filters/red.csv", "lab/dyes/.."),
+    ("list.svg", "lab"),
+    ("red.svg", "lab"),
+    ("again.svg", "lab"),
+    ("shortcut/filters/red.csv", "lab"),
+    ("lab/filters/red.csv", "shortcut"),
+    ("cy3/../GFP/emission.csv", "lab"),
+  )
+  in_lab(() => {
+    link("list.svg", to: "lab/channels.csv")
+    link("red.svg", to: "lab/filters/red.csv")
+    link("again.svg", to: "red.svg")
+    link("shortcut", to: "lab")
+    link("cy3", to: "lab/dyes/Cy3")
+    expect run_command("{folder} GFP -o {out}")
+      == refused("the chart can't be saved among the measurements")
+    for (path, text) in lab { expect read_file(path) == text }
+  })
+}
+
+test "a measurement that the staff linked to isn't replaced, but an earlier chart is"
+    with scenarios {
+  (is_dye, out) = each(
+    (true, "lab/dyes/Cy5/emission.csv"),
+    (true, "archive/Cy5/emission.csv"),
+    (false, "lab/filters/spare.csv"),
+    (false, "archive/Cy5/emission.csv"),
+  )
+  in_lab(() => {
+    write_file("archive/Cy5/emission.csv", "650,1\n700,0\n")
+    if is_dye {
+      link("lab/dyes/Cy5", to: "../../archive/Cy5")
+    } else {
+      link("lab/filters/spare.csv", to: "../../archive/Cy5/emission.csv")
+    }
+
+    expect run_command("lab GFP -o {out}")
+      == refused("{out} isn't a chart, and a link among the measurements may lead to it")
+    expect read_file("archive/Cy5/emission.csv") == "650,1\n700,0\n"
+
+    for dye in ["GFP", "Cy3"] {
+      expect run_command("lab {dye} -o chart.svg").exit_code == 0
+      expect read_file("chart.svg") == run_command("lab {dye}").stdout
+    }
+  })
+}
+
+test "any other file may be replaced, even one whose name begins like a measurement's"
+    with scenarios {
+  out = each("notes.txt", "lab/dyes.svg", "lab/filters-old/red.csv", "lab/dyes/../chart.svg")
+  in_lab(() => {
+    write_file(out.replace("dyes/../", ""), "old")
+    expect run_command("lab GFP -o {out}").exit_code == 0
+    expect read_file(out.replace("dyes/../", "")) == run_command("lab GFP").stdout
   })
 }

@@ -1,0 +1,38 @@
+#!/bin/sh
+# On a real disk, and under the program's real limits, no link lets -o change a measurement.
+set -eu
+
+cp -r "$(dirname "$0")/../example" lab
+mkdir archive
+mv lab/dyes/Cy5 archive
+ln -s ../../archive/Cy5 lab/dyes/Cy5
+ln -s lab/filters/camera.csv soft.svg
+ln -s lab/dyes/Cy3 cy3
+
+measurements() { cksum lab/channels.csv lab/filters/* lab/dyes/*/*; }
+before=$(measurements)
+
+# Saves a chart, and checks the exit code and that the measurements are as they were.
+save() {
+  code=0
+  "$PROGRAM" lab DAPI -o "$2" > out 2> err || code=$?
+  [ "$code" = "$1" ] || { echo "-o $2: expected exit code $1, but got $code: $(cat err)"; exit 1; }
+  [ "$(measurements)" = "$before" ] || { echo "-o $2 changed a measurement"; exit 1; }
+}
+
+save 2 soft.svg
+save 2 cy3/../EGFP/emission.csv
+save 2 archive/../lab/channels.csv
+save 2 lab/dyes/Cy5/emission.csv
+save 2 archive/Cy5/emission.csv
+save 0 chart.svg
+save 0 chart.svg
+save 0 /dev/stdout
+cmp out chart.svg
+
+# Saving replaces a name, so a hard link's other name keeps its contents.
+rm lab/dyes/Cy5
+before=$(measurements)
+ln lab/filters/camera.csv hard.svg
+save 0 hard.svg
+cmp hard.svg chart.svg
