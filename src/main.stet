@@ -29,6 +29,19 @@ Options is cli.Cli {
   min_signal as "--min-signal PERCENT"
 }
 
+// Saving the chart is the only change to any file, and its path has been checked against the folder
+// that was read.
+claim never uses files except [files.read, io.save_or_print]
+
+claim before io.save_or_print(out, _) {
+  if out is some(path) {
+    any facility.check_output(checked, output) returned _ {
+      identical(output, path)
+        and every facility.load(folder, _) returned _ { identical(folder, checked) }
+    }
+  }
+}
+
 fn load(options: Options) -> Optics {
   folder = options.folder.path()
   if options.out is some(out) { facility.check_output(folder, out.path()) }
