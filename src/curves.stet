@@ -52,6 +52,12 @@ pub table Kind | is_held: Bool {
   transmission | true
 }
 
+spec fn is_rising(samples: [Sample]) -> Bool {
+  every i in 0..samples.size {
+    every j in i + 1..samples.size { samples[i].wavelength < samples[j].wavelength }
+  }
+}
+
 // Between two samples, a curve is a straight line.
 pub type Curve {
   pub readonly name: Text,
@@ -61,6 +67,8 @@ pub type Curve {
   samples: List<Sample>,
 }
   claim @samples.size >= 2
+  claim is_rising(@samples)
+  claim @span.low <= @measured.low < @measured.high <= @span.high
   claim @samples[0].wavelength == @span.low and @samples[@samples.size - 1].wavelength == @span.high
   claim every sample in @samples { @span.has(sample.wavelength) }
 
@@ -71,6 +79,7 @@ pub fn Curve.new(take name: Text, kind: Kind, take samples: List<Sample>) -> Cur
   claim result.measured.low == (old samples)[0].wavelength
   claim result.measured.high == (old samples)[(old samples).size - 1].wavelength
   claim result.span == result.measured
+  claim result.name == old name and result.kind == kind and identical(result.samples, old samples)
 
   span = Span { low: samples[0].wavelength, high: samples[samples.size - 1].wavelength }
   Curve { name, kind, measured: span, span, samples }
@@ -79,10 +88,24 @@ pub fn Curve.new(take name: Text, kind: Kind, take samples: List<Sample>) -> Cur
 pub fn Curve.level_at(self, point: Nanometers) -> F64 {
   proved require @span.has(point)
 
+  // It gives a sample's own level, or else reads the line between the two that are nearest.
+  claim every sample in @samples {
+    if sample.wavelength == point { identical(result, sample.level) }
+  }
+
+  claim every i in 1..@samples.size {
+    if @samples[i - 1].wavelength < point < @samples[i].wavelength {
+      identical(result, level_between(@samples[i - 1], @samples[i], point))
+    }
+  }
+
   next = @samples.partition_point(sample => sample.wavelength < point)
   after = @samples[next]
   if after.wavelength == point { return after.level }
-  before = @samples[next - 1]
+  level_between(@samples[next - 1], after, point)
+}
+
+fn level_between(before: Sample, after: Sample, point: Nanometers) -> F64 {
   share = to_float(point - before.wavelength) / to_float(after.wavelength - before.wavelength)
   before.level + (after.level - before.level) * share
 }
@@ -99,10 +122,22 @@ pub fn Curve.lit_span(self) -> Span? {
   }
 }
 
+// Whether this is `original` with nothing changed but that it goes further.
+pub spec fn Curve.extends(self, original: Curve) -> Bool {
+  @name == original.name
+    and @kind == original.kind
+    and @measured == original.measured
+    and identical(@samples_in(original.span), original.samples[..])
+}
+
+spec fn Curve.samples_in(self, span: Span) -> [Sample] {
+  @samples.filter(sample => span.low <= sample.wavelength <= span.high)
+}
+
 // Returns the curve with a guess for each part of `needed` that it lacks.
 pub fn Curve.extended(self, needed: Span) -> Curve {
   claim result.span == @span.joined(needed)
-  claim result.measured == @measured
+  claim result.extends(self)
 
   var samples = List<Sample>()
   if needed.low < @span.low {
@@ -155,6 +190,13 @@ fn Curve.guess_past(self, end: Nanometers) -> Text {
 // sample, in order. Every curve is straight from one of these to the next.
 pub fn corners(curves: [Curve], span: Span) -> List<Nanometers> {
   claim every point in result { span.has(point) }
+  claim every i in 1..result.size { result[i - 1] < result[i] }
+  claim result.has(span.low) and result.has(span.high)
+  claim every curve in curves {
+    every sample in curve.samples {
+      if span.low <= sample.wavelength <= span.high { result.has(sample.wavelength) }
+    }
+  }
 
   var points: List<Nanometers> = [span.low, span.high]
   for curve in curves {
