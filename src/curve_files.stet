@@ -9,7 +9,9 @@ const noise = 0.05
 data Reading { row: read Row, wavelength: Nanometers, value: F64 }
 
 pub fn parse(name: Str, kind: Kind, text: Str) -> Curve {
-  claim if succeeds { result.span == result.measured }
+  claim if succeeds {
+    result.span == result.measured and result.name == name and result.kind == kind
+  }
 
   rows = sheets.rows(text)
   header = if rows.first() is some(first) and is_header(first) { rows[..1] } else { rows[..0] }

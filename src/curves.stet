@@ -113,6 +113,13 @@ fn level_between(before: Sample, after: Sample, point: Nanometers) -> F64 {
 // Returns the span outside of which every sample is 0, or none if they all are.
 pub fn Curve.lit_span(self) -> Span? {
   claim if result is some(lit) { @span.covers(lit) }
+  claim every i in 1..@samples.size {
+    if @samples[i - 1].level > 0.0 or @samples[i].level > 0.0 {
+      result is some(lit)
+        and lit.has(@samples[i - 1].wavelength)
+        and lit.has(@samples[i].wavelength)
+    }
+  }
 
   first = try @samples.find_where(sample => sample.level > 0.0)
   last = try @samples.find_last_where(sample => sample.level > 0.0)

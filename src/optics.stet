@@ -7,6 +7,19 @@ pub data Dye { name: Text, absorption: Curve, emission: Curve }
 // to the detector.
 pub data Channel { name: Text, lasers: List<Nanometers>, filters: List<Curve> }
 
+spec fn Dye.extends(self, given: Dye) -> Bool {
+  @name == given.name
+    and @absorption.extends(given.absorption)
+    and @emission.extends(given.emission)
+}
+
+spec fn Channel.extends(self, given: Channel) -> Bool {
+  @name == given.name
+    and @lasers == given.lasers
+    and @filters.size == given.filters.size
+    and every i, filter in given.filters { @filters[i].extends(filter) }
+}
+
 // The dyes and the channels, with each curve extended as far as the estimate reads it. Absorption
 // is read in `laser_span`, and light is added up over `window`.
 pub type Optics {
@@ -26,6 +39,15 @@ pub type Optics {
   }
 
 pub fn Optics.new(dyes: [Dye], channels: [Channel]) -> Optics {
+  // Every dye, laser and filter is kept in its place, and each curve with the range that was
+  // measured.
+  claim result.dyes.size == dyes.size and result.channels.size == channels.size
+  claim every i, dye in dyes { result.dyes[i].extends(dye) }
+  claim every i, channel in channels { result.channels[i].extends(channel) }
+
+  // None of a dye's light falls outside the window, where it wouldn't be counted.
+  claim every dye in dyes { result.window.covers(dye.glow()) }
+
   laser_span = Span.around(channels.flat_map(channel => channel.lasers))
   window = window_for(dyes, channels)
   Optics {
@@ -46,22 +68,27 @@ pub fn Optics.new(dyes: [Dye], channels: [Channel]) -> Optics {
 
 // Returns the span in which some dye glows or some filter passes light.
 fn window_for(dyes: [Dye], channels: [Channel]) -> Span {
+  claim every dye in dyes { result.covers(dye.glow()) }
+
   var ends = List<Nanometers>()
-  for dye in dyes {
+  for at, dye in dyes {
+    invariant has_glows(ends, dyes[..at])
+
     glow = dye.glow()
+    ends.extend([glow.low, glow.high])
 
     // A dye that still glows at the end of its measurements glows beyond them too. Going one step
     // further makes sure of a warning, even if every other curve stops at the same place.
-    for (end, beyond) in [
-      (glow.low, glow.low - curves.step),
-      (glow.high, glow.high + curves.step),
-    ] {
-      ends.push(if dye.emission.level_at(end) > 0.0 { beyond } else { end })
-    }
+    if dye.emission.level_at(glow.low) > 0.0 { ends.push(glow.low - curves.step) }
+    if dye.emission.level_at(glow.high) > 0.0 { ends.push(glow.high + curves.step) }
   }
 
   for channel in channels {
+    invariant has_glows(ends, dyes)
+
     for filter in channel.filters {
+      invariant has_glows(ends, dyes)
+
       if filter.lit_span() is some(lit) { ends.extend([lit.low, lit.high]) }
     }
   }
@@ -69,8 +96,13 @@ fn window_for(dyes: [Dye], channels: [Channel]) -> Span {
   Span.around(ends)
 }
 
+spec fn has_glows(ends: [Nanometers], dyes: [Dye]) -> Bool {
+  every dye in dyes { ends.has(dye.glow().low) and ends.has(dye.glow().high) }
+}
+
 pub fn Dye.glow(self) -> Span {
   claim @emission.span.covers(result)
+  claim @emission.lit_span() == result
 
   @emission.lit_span() else panic("a dye's emission has a peak")
 }
@@ -96,6 +128,7 @@ pub fn Optics.emitted(self, dye: Size) -> F64 {
 // The curves whose product is the light from a dye that reaches a channel's detector.
 pub fn Optics.light_path(self, dye: Size, channel: Size) -> List<Curve> {
   claim every curve in result { curve.span.covers(@window) }
+  claim identical(result, [@dyes[dye].emission] + @channels[channel].filters)
 
   var path: List<Curve> = [@dyes[dye].emission]
   path.extend(@channels[channel].filters)

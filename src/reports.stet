@@ -15,6 +15,7 @@ pub type Report {
 }
 
 pub fn Report.new(take optics: Optics, limit: Limit, min_signal: MinSignal) -> Report {
+  claim identical(result.optics, old optics)
   claim result.limit == limit
   claim result.leaks == leaks.find(result.signals, result.assignment, limit)
   claim result.warnings.starts_with(result.optics.warnings())
@@ -83,6 +84,10 @@ pub fn Report.summary(self) -> Text {
 
 // The report for a terminal.
 pub fn Report.lines(self) -> List<Text> {
+  claim every dye in 0..@optics.dyes.size { result.has(@describe_dye(dye)) }
+  claim every leak in @leaks { result.has("  {@describe_leak(leak)}") }
+  claim every warning in @warnings { result.has("Warning: {warning}") }
+
   var lines = List.filled_by(@optics.dyes.size, dye => @describe_dye(dye))
   lines.push("{@leaks_heading()}{if @leaks.is_empty() { "." } else { ":" }}")
   lines.append(@leaks.map(leak => "  {@describe_leak(leak)}"))
