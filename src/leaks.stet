@@ -41,6 +41,12 @@ spec fn is_listed(found: [Leak], dye: Int, channel: Int) -> Bool {
   any leak in found { leak.dye == dye and leak.channel == channel }
 }
 
+spec fn has_its_percent(leak: Leak, signals: Signals, own: Size?) -> Bool {
+  if leak.channel >= signals.channel_count { return false }
+  (signal, whole) = (signals.by_dye[leak.dye][leak.channel], reference(signals, leak.dye, own))
+  (leak.percent.units - 1) * whole < signal * 1000 <= leak.percent.units * whole
+}
+
 // Returns the leaks above the limit, largest first, with those into unused channels last.
 pub fn find(signals: Signals, assignment: Assignment, limit: Limit) -> List<Leak> {
   require assignment.channel_of.size == signals.by_dye.size
@@ -51,6 +57,12 @@ pub fn find(signals: Signals, assignment: Assignment, limit: Limit) -> List<Leak
       is_listed(result, dye, channel)
         == is_leak(signals, assignment.channel_of[dye], limit, dye, channel)
     }
+  }
+
+  // Each has the right percentage.
+  claim every leak in result {
+    leak.dye < signals.by_dye.size
+      and has_its_percent(leak, signals, assignment.channel_of[leak.dye])
   }
 
   // Whatever the limit, nobody is left unaware that a dye is brighter in a wrong channel.
@@ -74,7 +86,7 @@ pub fn find(signals: Signals, assignment: Assignment, limit: Limit) -> List<Leak
 }
 
 fn leaks_from(signals: Signals, dye: Size, own: Size?, limit: Limit) -> List<Leak> {
-  claim every leak in result { leak.dye == dye }
+  claim every leak in result { leak.dye == dye and has_its_percent(leak, signals, own) }
   claim every channel in 0..signals.channel_count {
     is_listed(result, dye, channel) == is_leak(signals, own, limit, dye, channel)
   }

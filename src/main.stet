@@ -42,6 +42,17 @@ claim before io.save_or_print(out, _) {
   }
 }
 
+// The report is on what was read, with the limits on the command line.
+claim before Report.new(optics, limit, min_signal) {
+  any cli.read<Options>(_, _, _, _, _) returned options {
+    limit == options.limit
+      and min_signal == options.min_signal
+      and any facility.load(_, dyes) returned loaded {
+        dyes == options.dyes and identical(loaded, optics)
+      }
+  }
+}
+
 fn load(options: Options) -> Optics {
   folder = options.folder.path()
   if options.out is some(out) { facility.check_output(folder, out.path()) }

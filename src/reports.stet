@@ -16,7 +16,9 @@ pub type Report {
 
 pub fn Report.new(take optics: Optics, limit: Limit, min_signal: MinSignal) -> Report {
   claim identical(result.optics, old optics)
-  claim result.limit == limit
+  claim result.limit == limit and result.signals.min_signal == min_signal
+  claim result.signals.are_estimates_of(result.optics)
+  claim result.assignment == planning.plan(result.signals, limit).assignment
   claim result.leaks == leaks.find(result.signals, result.assignment, limit)
   claim result.warnings.starts_with(result.optics.warnings())
 

@@ -14,7 +14,19 @@ pub const full_signal = 100_000_000
 pub data Signals { by_dye: List<List<Signal>>, channel_count: Size, min_signal: MinSignal }
   where every row in by_dye { row.size == channel_count }
 
+// Whether there's a row for each dye and a column for each channel, and each cell is that pair's.
+pub spec fn Signals.are_estimates_of(self, optics: Optics) -> Bool {
+  @by_dye.size == optics.dyes.size
+    and @channel_count == optics.channels.size
+    and every dye, row in @by_dye {
+      every channel, signal in row { signal == rounded(optics.signal(dye, channel)) }
+    }
+}
+
 pub fn Signals.estimate(optics: Optics, min_signal: MinSignal) -> Signals {
+  claim result.are_estimates_of(optics)
+  claim result.min_signal == min_signal
+
   channel_count = optics.channels.size
   by_dye = List.filled_by(optics.dyes.size, dye => {
     List.filled_by(channel_count, channel => rounded(optics.signal(dye, channel)))
