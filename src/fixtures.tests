@@ -1,7 +1,7 @@
 // Helpers that the tests share.
 import ./curves { Curve, Kind, Nanometers, Sample, Span }
 import ./optics { Channel, Dye }
-import ./signals { Signal, Signals }
+import ./signals { MinSignal, Signal, Signals }
 
 pub fn nm(whole: Int) -> Nanometers { Nanometers.units(whole * 1000) }
 
@@ -30,8 +30,8 @@ pub fn channel(name: Str, lasers: [Int], filters: [Curve]) -> Channel {
   Channel { name, lasers: lasers.map(laser => nm(laser)), filters }
 }
 
-// Has a row for each dye, and a column for each channel. The minimum signal is 1%.
-pub fn in_percent(rows: [List<Int>]) -> Signals {
+// Has a row for each dye, and a column for each channel.
+pub fn in_percent(rows: [List<Int>], minimum: Int = 1) -> Signals {
   by_dye = rows.map(row => row.map(percent => Signal(percent * 1_000_000)))
-  Signals { by_dye, channel_count: rows[0].size, min_signal: 1 }
+  Signals { by_dye, channel_count: rows[0].size, min_signal: MinSignal.units(minimum * 10) }
 }

@@ -2,7 +2,7 @@
 import graph
 import ./assignments { Assignment }
 import ./leaks { Limit }
-import ./signals { Signal, Signals }
+import ./signals { Signal, Signals, full_signal }
 
 // `is_best` is false if the search ran out of steps before it had ruled out every other assignment.
 pub data Plan { assignment: Assignment, is_best: Bool }
@@ -11,9 +11,27 @@ pub data Plan { assignment: Assignment, is_best: Bool }
 // with dozens of channels to use this up.
 const default_steps = 100_000_000
 
+// This works out the percentage for itself, and doesn't ask `is_usable` as the search does.
+spec fn reaches_minimum(signals: Signals, dye: Int, own: Size?) -> Bool {
+  channel = own else return true
+  0 <= dye < signals.by_dye.size
+    and channel < signals.channel_count
+    and signals.by_dye[dye][channel] * 1000 >= signals.min_signal.units * full_signal
+}
+
+// Whether it's an assignment of these dyes to these channels, and each dye's channel gets at least
+// the minimum signal from it.
+pub spec fn is_allowed(assignment: Assignment, signals: Signals) -> Bool {
+  assignment.channel_of.size == signals.by_dye.size
+    and assignment.channel_count == signals.channel_count
+    and every dye, own in assignment.channel_of { reaches_minimum(signals, dye, own) }
+}
+
 // Chooses by three things, in this order: the most dyes with a channel, the least cross-talk above
 // the limit in the channels that are used, and the brightest signals.
 pub fn plan(signals: Signals, limit: Limit, steps: Int = default_steps) -> Plan {
+  claim is_allowed(result.assignment, signals)
+
   start = brightest(signals)
   var search = Search {
     signals,
@@ -40,6 +58,8 @@ pub fn plan(signals: Signals, limit: Limit, steps: Int = default_steps) -> Plan 
 // Gives as many dyes as possible a channel. Among the ways to do that, it takes the one whose
 // signals have the largest product, which no dye can win by being brighter than the others.
 fn brightest(signals: Signals) -> Assignment {
+  claim is_allowed(result, signals)
+
   var costs = List<u32>()
   for dye, row in signals.by_dye {
     for channel, signal in row {
@@ -91,9 +111,12 @@ type Search {
   best_cost: Cost,
   steps_left: Int,
 }
+  claim is_allowed(@current, @signals) and is_allowed(@best, @signals)
 
 // The dyes before `dye` are decided, at a cost of `so_far`, and `spare` more may be left out.
 fn Search.explore(edit self, dye: Size, so_far: Cost, spare: Int) {
+  claim identical(@signals, old @signals)
+
   // Deciding more dyes never lowers a cost, so each of the rest adds at least its cheapest choice.
   var bound = so_far
   for later in dye..@signals.dye_count() {
@@ -119,6 +142,10 @@ fn Search.explore(edit self, dye: Size, so_far: Cost, spare: Int) {
 
 // Returns what can be done with a dye once the first `decided` dyes are decided, cheapest first.
 fn Search.choices(edit self, dye: Size, decided: Size, spare: Int) -> List<Choice> {
+  claim if succeeds {
+    every choice in result { reaches_minimum(@signals, dye, choice.own) }
+  }
+
   @steps_left -= (decided + 1) * (@signals.channel_count + 1)
   if @steps_left < 0 { fail OutOfSteps {} }
 

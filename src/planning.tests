@@ -1,4 +1,6 @@
+import random
 import ./fixtures { in_percent }
+import ./signals { MinSignal }
 
 fn channels_for(rows: [List<Int>], limit: Limit = 5) -> List<Size?> {
   plan(in_percent(rows), limit).assignment.channel_of
@@ -20,6 +22,13 @@ test "a dye takes a poor channel sooner than leave another without one" {
 test "a dye is left out if it has no usable channel, or if they've run out" {
   expect channels_for([[0, 0], [10, 0]]) == [none, 0]
   expect channels_for([[20, 0], [50, 0], [30, 0]]) == [none, 0, none]
+}
+
+test "a channel is usable at exactly the minimum signal, and not just below it" {
+  (min_signal, least) =
+    each((MinSignal(0.1), 100_000), (MinSignal(2.5), 2_500_000), (MinSignal(100), 100_000_000))
+  estimates = Signals { by_dye: [[least, 0], [0, least - 1]], channel_count: 2, min_signal }
+  expect plan(estimates, 5).assignment.channel_of == [0, none]
 }
 
 test "dyes that can't be told apart still get different channels" {
@@ -56,13 +65,18 @@ fn all_assignments(dyes: Int, channels: Int) -> List<List<Size?>> {
 }
 
 // The dyes left out, the tenths of a percent above the limit, and the product of the signals.
-// Returns none if a dye has a channel that doesn't see it.
-fn plain_score(rows: [List<Int>], channel_of: [Size?], limit: Int) -> (Int, Int, Int)? {
+// Returns none if a dye has a channel that sees less of it than the minimum.
+fn plain_score(
+  rows: [List<Int>],
+  channel_of: [Size?],
+  limit: Int,
+  minimum: Int,
+) -> (Int, Int, Int)? {
   var left_out = 0, excess = 0, product = 1
   for dye, row in rows {
-    var whole = max(row.max() else 0, 1)
+    var whole = max(row.max() else 0, minimum)
     if channel_of[dye] is some(own) {
-      if row[own] == 0 { return none }
+      if row[own] < minimum { return none }
       whole = row[own]
       product *= whole
     } else {
@@ -88,21 +102,58 @@ test "no assignment beats the one that's chosen" (
   channels: Count,
   cells: [Strength; 25],
   limit: WholePercent,
+  minimum_at: Strength,
 ) {
   percents = [0, 0, 1, 2, 5, 20, 45, 90]
+
+  // Some minimums are exactly a signal, and some lie between two.
+  minimum = [1, 1, 2, 3, 5, 20, 21, 90][minimum_at]
   rows = List.filled_by(
     dyes,
     dye => List.filled_by(channels, channel => percents[cells[dye * 5 + channel]]),
   )
-  chosen = plan(in_percent(rows), Limit.units(limit * 10))
+  chosen = plan(in_percent(rows, minimum), Limit.units(limit * 10))
   expect chosen.is_best
-  (left_out, excess, product) = plain_score(rows, chosen.assignment.channel_of, limit)
-    else panic("a dye was given a channel that doesn't see it")
+  (left_out, excess, product) = plain_score(rows, chosen.assignment.channel_of, limit, minimum)
+    else panic("a dye was given a channel that sees too little of it")
   for other in all_assignments(dyes, channels) {
-    score = plain_score(rows, other, limit) else continue
+    score = plain_score(rows, other, limit, minimum) else continue
     expect (left_out, excess) <= (score.0, score.1)
 
     // Each signal's brightness is rounded to 0.1%.
     if (left_out, excess) == (score.0, score.1) { expect product * 1005 >= score.2 * 1000 }
+  }
+}
+
+// Finds `dye` a channel, moving the dyes that hold one if they have to make room.
+fn make_room(sees: [List<Bool>], dye: Int, edit holders: List<Int?>, edit tried: Set<Int>) -> Bool {
+  for channel, is_seen in sees[dye] {
+    if not is_seen or not tried.add(channel) { continue }
+    if holders[channel] is some(holder) and not make_room(sees, holder, edit holders, edit tried) {
+      continue
+    }
+
+    holders[channel] = dye
+    return true
+  }
+
+  false
+}
+
+test "in a larger sample, as many dyes as possible get a channel, wherever the search stops" (
+  seed: u32,
+) {
+  var rng = random.new(seed)
+  (dyes, channels, minimum) = (1 + rng.below(14), 1 + rng.below(14), 80 + rng.below(16))
+  rows = List.filled_by(dyes, _ => List.filled_by(channels, _ => Int(rng.below(101))))
+  sees = rows.map(row => row.map(percent => percent >= minimum))
+  var holders = List.filled<Int?>(channels, none), left_out = 0
+  for dye in 0..dyes {
+    var tried = Set<Int>()
+    if not make_room(sees, dye, edit holders, edit tried) { left_out += 1 }
+  }
+
+  for steps in [0, 3000, 100_000] {
+    expect plan(in_percent(rows, minimum), 5, steps).assignment.left_out_count() == left_out
   }
 }

@@ -19,6 +19,7 @@ pub fn Report.new(take optics: Optics, limit: Limit, min_signal: MinSignal) -> R
   claim result.limit == limit and result.signals.min_signal == min_signal
   claim result.signals.are_estimates_of(result.optics)
   claim result.assignment == planning.plan(result.signals, limit).assignment
+  claim planning.is_allowed(result.assignment, result.signals)
   claim result.leaks == leaks.find(result.signals, result.assignment, limit)
   claim result.warnings.starts_with(result.optics.warnings())
 
