@@ -1,0 +1,74 @@
+// From the staff's files to the report.
+import random { Rng }
+import system { FakeDisk }
+import ./labs { Lab, PlainCurve }
+import ./reports { Report }
+import ./signals { full_signal }
+
+with Fs, Disk, FileInfo, FileControl = FakeDisk.new()
+
+fn report_on(lab: Lab, csv: fn(PlainCurve) -> Text) -> Report {
+  for path, text in lab.files(csv) { Fs.files[path] = copy text.bytes }
+  Report.new(load("lab", lab.dyes.map(dye => dye.name)), 5, 1)
+}
+
+test "each signal is what a plain calculation gets from the files" (seed: u32) {
+  lab = Lab.generate(seed)
+  report = report_on(lab, curve => curve.csv())
+  for row, dye in lab.dyes {
+    expect report.dye_name(row) == dye.name
+    for column, channel in lab.channels {
+      expect report.channel_name(column) == channel.name
+
+      // An emission that's cut off takes 0.001 nm to reach 0, where the model's drops at once.
+      tolerance = dye.excitation(channel) * 0.001 / dye.emitted() + 1e-8
+      signal = F64(report.signals.by_dye[row][column]) / F64(full_signal)
+      expect (signal - dye.signal(channel)).abs() <= tolerance
+    }
+  }
+}
+
+// The same shape as another instrument would export it: with more samples, unevenly spaced, in any
+// order, and in another unit and notation.
+fn resampled(curve: PlainCurve, edit rng: Rng) -> Text {
+  var picometers = Set.of(curve.points.map(point => point.0 * 1000))
+  for _ in 0..rng.below(40) {
+    picometers.add(curve.low() * 1000 + rng.below((curve.high() - curve.low()) * 1000))
+  }
+
+  // The nearest samples that there can be to each end.
+  if rng.below(2) == 0 {
+    picometers.extend([curve.low() * 1000 + 1, curve.high() * 1000 - 1])
+  }
+
+  unit = if curve.kind == :transmission { 1.0 } else { [1.0, 0.003, 73_000.0][rng.below(3)] }
+  var rows = picometers.map(at => {
+    wavelength = F64(at) / 1000.0
+    "{wavelength};{curve.level(wavelength) * unit}\n"
+  })
+
+  rng.shuffle(edit rows)
+  text = ["", "\u{feff}", "Golflengte;Waarde\n"][rng.below(3)] + rows.join("")
+  match rng.below(3) {
+    0 => text.replace(".", ",")
+    1 => text.replace(";", ",")
+    else => text.replace(";", "\t")
+  }
+}
+
+test "the report doesn't depend on how the files sample the curves" (seed: u32, sampling: u32) {
+  lab = Lab.generate(seed)
+  var rng = random.new(sampling)
+  coarse = report_on(lab, curve => curve.csv())
+  fine = report_on(lab, curve => resampled(curve, edit rng))
+  expect fine.warnings == coarse.warnings
+
+  // A signal that's halfway between two hundred-millionths may be rounded either way.
+  for dye, row in coarse.signals.by_dye {
+    for channel, signal in row {
+      expect (fine.signals.by_dye[dye][channel] - signal).abs() <= 1
+    }
+  }
+
+  if fine.signals == coarse.signals { expect fine.lines() == coarse.lines() }
+}

@@ -1,0 +1,121 @@
+// Generated facilities, and a plain model of what the program should find in them. The model
+// follows README.md and NOTES.md, and uses none of the program's code.
+import random { Rng }
+import ./curves { Kind }
+
+// Whole nanometers in rising order, each with a whole percentage. A dye's peak is 100.
+pub data PlainCurve { name: Text, kind: Kind, points: List<(Int, Int)> }
+pub data PlainDye { name: Text, absorption: PlainCurve, emission: PlainCurve }
+pub data PlainChannel { name: Text, lasers: List<Int>, filters: List<PlainCurve> }
+pub data Lab { dyes: List<PlainDye>, channels: List<PlainChannel> }
+
+pub fn Lab.generate(seed: u32) -> Lab {
+  var rng = random.new(seed)
+  dyes = List.filled_by(1 + rng.below(4), i => PlainDye {
+    name: "D{i}",
+    absorption: any_curve(edit rng, "D{i}", :absorption),
+    emission: any_curve(edit rng, "D{i}", :emission),
+  })
+
+  // Channels often share a filter. Six channels take two rows of close-ups.
+  filters = List.filled_by(5, i => any_curve(edit rng, "F{i}", :transmission))
+  channels = List.filled_by(pick(edit rng, [1, 2, 3, 4, 6]), i => {
+    laser = 440 + 20 * rng.below(8)
+    PlainChannel {
+      name: "C{i}",
+      lasers: List.filled_by(1 + rng.below(2), nth => laser + 41 * nth),
+      filters: List.filled_by(1 + rng.below(2), _ => filters[rng.below(5)]),
+    }
+  })
+
+  Lab { dyes, channels }
+}
+
+fn pick(edit rng: Rng, choices: [Int]) -> Int { choices[rng.below(choices.size)] }
+
+// Most wavelengths are round, so that curves often end at a laser, or where another curve does.
+fn any_curve(edit rng: Rng, name: Str, kind: Kind) -> PlainCurve {
+  var points = List<(Int, Int)>(), at = 420 + 20 * rng.below(7)
+  for _ in 0..2 + rng.below(4) {
+    points.push((at, pick(edit rng, [0, 0, 1, 10, 45, 80, 100])))
+    at += pick(edit rng, [1, 7, 20, 20, 40, 60])
+  }
+
+  if kind != :transmission { points[rng.below(points.size)].1 = 100 }
+
+  // Either end may go on to be measured far beyond all the light.
+  if rng.below(2) == 0 { points = [(300, 0), (points[0].0 - 20, 0)] + points }
+  if rng.below(2) == 0 { points += [(at, 0), (900, 0)] }
+  PlainCurve { name, kind, points }
+}
+
+pub fn PlainCurve.low(self) -> Int { @points[0].0 }
+
+pub fn PlainCurve.high(self) -> Int { @points[@points.size - 1].0 }
+
+// From 0 to 1, at any wavelength.
+pub fn PlainCurve.level(self, at: F64) -> F64 {
+  if @kind == :emission and not (F64(@low()) <= at <= F64(@high())) { return 0.0 }
+  if at <= F64(@low()) { return F64(@points[0].1) / 100.0 }
+  for i in 1..@points.size {
+    ((low, from), (high, to)) = (@points[i - 1], @points[i])
+    if at <= F64(high) {
+      return (F64(from) + F64(to - from) * (at - F64(low)) / F64(high - low)) / 100.0
+    }
+  }
+
+  F64(@points[@points.size - 1].1) / 100.0
+}
+
+// Two points in each nanometer, placed as Gauss found, are exact for a product of three lines.
+pub fn integral(low: Int, high: Int, level: fn(F64) -> F64) -> F64 {
+  offset = 0.5 / F64(3).sqrt()
+  var sum = 0.0
+  for at in low..high {
+    sum += (level(F64(at) + 0.5 - offset) + level(F64(at) + 0.5 + offset)) / 2.0
+  }
+
+  sum
+}
+
+pub fn PlainDye.emitted(self) -> F64 {
+  integral(@emission.low(), @emission.high(), at => @emission.level(at))
+}
+
+pub fn PlainDye.excitation(self, channel: PlainChannel) -> F64 {
+  channel.lasers.sum(laser => @absorption.level(F64(laser)))
+}
+
+// The dye's light at one wavelength, once it has passed the channel's filters.
+pub fn PlainDye.light(self, channel: PlainChannel, at: F64) -> F64 {
+  var light = @emission.level(at)
+  for filter in channel.filters { light *= filter.level(at) }
+  light
+}
+
+pub fn PlainDye.signal(self, channel: PlainChannel) -> F64 {
+  passed = integral(@emission.low(), @emission.high(), at => @light(channel, at))
+  @excitation(channel) * passed / @emitted()
+}
+
+pub fn PlainCurve.csv(self) -> Text {
+  "nm,%\n" + @points.map(((at, percent)) => "{at},{percent}\n").join("")
+}
+
+// The path and the text of each file in the folder lab/.
+pub fn Lab.files(self, csv: fn(PlainCurve) -> Text) -> Map<Text, Text> {
+  var files = Map<Text, Text>(), list = "channel,lasers,filters\n"
+  for dye in @dyes {
+    files["lab/dyes/{dye.name}/absorption.csv"] = csv(dye.absorption)
+    files["lab/dyes/{dye.name}/emission.csv"] = csv(dye.emission)
+  }
+
+  for channel in @channels {
+    lasers = channel.lasers.map(laser => "{laser}").join("+")
+    list.add("{channel.name},{lasers},{channel.filters.map(filter => filter.name).join("+")}\n")
+    for filter in channel.filters { files["lab/filters/{filter.name}.csv"] = csv(filter) }
+  }
+
+  files["lab/channels.csv"] = list
+  files
+}
