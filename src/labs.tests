@@ -119,3 +119,58 @@ pub fn Lab.files(self, csv: fn(PlainCurve) -> Text) -> Map<Text, Text> {
   files["lab/channels.csv"] = list
   files
 }
+
+// The wavelengths across which a curve has to be measured.
+pub fn Lab.needed(self, kind: Kind) -> (F64, F64) {
+  var ends = List<F64>()
+  if kind == :absorption {
+    for channel in @channels { ends += channel.lasers.map(laser => F64(laser)) }
+  } else {
+    lit = @dyes.map(dye => dye.emission) + @channels.flat_map(channel => channel.filters)
+    for curve in lit {
+      for i in 1..curve.points.size {
+        ((low, from), (high, to)) = (curve.points[i - 1], curve.points[i])
+        if from > 0 or to > 0 { ends += [F64(low), F64(high)] }
+      }
+    }
+
+    // A glow that's cut off goes on a little further.
+    for dye in @dyes {
+      for (end, beyond) in [(dye.emission.low(), -0.001), (dye.emission.high(), 0.001)] {
+        if dye.emission.level(F64(end)) > 0.0 { ends.push(F64(end) + beyond) }
+      }
+    }
+  }
+
+  (ends.min() else panic("there's a laser"), ends.max() else panic("there's a dye"))
+}
+
+pub fn Lab.warning(self, curve: PlainCurve) -> Text? {
+  (low, high) = @needed(curve.kind)
+  var guesses = ""
+  if low < F64(curve.low()) { guesses.add(" Below that it's {guess(curve, curve.low())}.") }
+  if high > F64(curve.high()) {
+    guesses.add(" Above that it's {guess(curve, curve.high())}.")
+  }
+
+  if guesses.is_empty() { return none }
+  "The {curve.kind.name} of {curve.name} was only measured from {curve.low()} to {curve.high()} nm.{guesses}"
+}
+
+fn guess(curve: PlainCurve, end: Int) -> Text {
+  percent = (curve.level(F64(end)) * 100.0).round()
+  if percent == 0.0 { return "taken as 0" }
+  if curve.kind == :emission { return "taken as 0, though it ends at {percent}.0%" }
+  "held at {percent}.0%"
+}
+
+// Each dye's, and then each filter's, once.
+pub fn Lab.warnings(self) -> List<Text> {
+  of_dyes = @dyes.flat_map(dye => [dye.absorption, dye.emission])
+  var warnings = List<Text>()
+  for curve in of_dyes + @channels.flat_map(channel => channel.filters) {
+    if @warning(curve) is some(warning) { warnings.push_unique(warning) }
+  }
+
+  warnings
+}

@@ -1,6 +1,8 @@
 // These tests run the real main on a simulated machine.
 import file_details
 import server/scenarios { CommandResult, main_host, read_file, run_command, write_file }
+import ./labs { Lab, PlainCurve }
+import ./pictures { DrawnPlot, Picture, Point }
 
 // The curves are triangles and boxes, so that the signals can be worked out by hand.
 const lab: List<(Text, Text)> = [
@@ -160,5 +162,69 @@ test "any other file may be replaced, even one whose name begins like a measurem
     write_file(out.replace("dyes/../", ""), "old")
     expect run_command("lab GFP -o {out}").exit_code == 0
     expect read_file(out.replace("dyes/../", "")) == run_command("lab GFP").stdout
+  })
+}
+
+fn run_on(generated: Lab, check: fn(CommandResult)) {
+  scenarios.run(main, autostart: false, () => {
+    for path, text in generated.files(curve => curve.csv()) { write_file(path, text) }
+    check(run_command("lab {generated.dyes.map(dye => dye.name).join(" ")}"))
+  })
+}
+
+test "each curve that falls short has its warning printed and charted, and no other has" (seed: u32)
+    with scenarios {
+  generated = Lab.generate(seed)
+  run_on(generated, result => {
+    expect result.exit_code == 0
+    printed = result.stderr.lines()
+      .filter_map(line => line.strip_prefix("Warning: ").map(rest => Text(rest)))
+    expect printed == generated.warnings()
+    expect pictures.words_in(result.stdout, "warning") == printed.join(" ")
+  })
+}
+
+// Checks that a line runs from `low` to `high`, as far as those are in the plot.
+fn expect_stretch(plot: DrawnPlot, line: [Point], low: F64, high: F64) {
+  (from, to) = (max(low, plot.low), min(high, plot.high))
+  if line.is_empty() {
+    expect to - from < plot.pixel()
+    return
+  }
+
+  expect (line[0].wavelength - from).abs() < plot.pixel()
+  expect (line[line.size - 1].wavelength - to).abs() < plot.pixel()
+}
+
+// `group` draws the product of the curves. Its solid line hides the dotted one where both run.
+fn expect_outline(generated: Lab, plot: DrawnPlot, group: Str, factors: [PlainCurve]) {
+  low = F64(factors.map(curve => curve.low()).max() else panic("there's a curve"))
+  high = F64(factors.map(curve => curve.high()).min() else panic("there's a curve"))
+  solid = plot.shape(group, "<polyline points") else []
+  expect_stretch(plot, solid, low, high)
+
+  dotted = plot.shape(group, `<polyline class="guess" points`)
+  expect (dotted is not none) == factors.any(curve => generated.warning(curve) is not none)
+  if dotted is some(line) {
+    (needed_low, needed_high) = generated.needed(factors[0].kind)
+    expect_stretch(plot, line, min(low, needed_low), max(high, needed_high))
+  }
+}
+
+test "a line is solid where its curves were measured, and dotted where one is a guess" (seed: u32)
+    with scenarios {
+  generated = Lab.generate(seed)
+  run_on(generated, result => {
+    expect result.stdout.contains(".guess \{ stroke-dasharray")
+    Picture { absorption, emission, close_ups } = Picture.read(result.stdout)
+    for i, dye in generated.dyes {
+      expect_outline(generated, absorption, absorption.groups("dye")[i], [dye.absorption])
+      expect_outline(generated, emission, emission.groups("dye")[i], [dye.emission])
+    }
+
+    for i, channel in generated.channels {
+      expect_outline(generated, emission, emission.groups("filter")[i], channel.filters)
+      expect_outline(generated, close_ups[i], close_ups[i].groups("filter")[0], channel.filters)
+    }
   })
 }

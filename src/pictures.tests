@@ -1,0 +1,71 @@
+// Reads a chart back as its viewer would: a close-up by its title, and wavelengths from the axis.
+
+// `level` is a height above the axis, in pixels.
+pub data Point { wavelength: F64, level: F64 }
+
+// `low` and `high` are the wavelengths at the edges. `source` is all that's drawn in the plot.
+pub data DrawnPlot { title: Text, low: F64, high: F64, width: F64, height: F64, source: Text }
+
+pub data Picture { absorption: DrawnPlot, emission: DrawnPlot, close_ups: List<DrawnPlot> }
+
+pub fn Picture.read(svg: Str) -> Picture {
+  parts = svg.split_text("<linearGradient").list()
+  plots = List.filled_by(parts.size - 1, i => {
+    title = after_each(parts[i], `<text class="name" y="13">`).last().map(text => text.cut('<').0)
+    read_plot(title else "", parts[i + 1].cut_text("<g transform").0)
+  })
+
+  Picture { absorption: plots[0], emission: plots[1], close_ups: plots[2..] }
+}
+
+fn read_plot(title: Str, source: Str) -> DrawnPlot {
+  frame = after(source, `<rect class="plot"`)
+  ticks = after_each(source, `<text class="tick"`).map(tick => {
+    (number(attribute(tick, "x")), number(after(tick, ">").cut('<').0))
+  })
+
+  ((first_x, first), (last_x, last)) = (ticks[0], ticks[ticks.size - 1])
+  (width, pixel) = (number(attribute(frame, "width")), (last - first) / (last_x - first_x))
+  low = first - first_x * pixel
+  height = number(attribute(frame, "height"))
+  DrawnPlot { title, low, high: low + width * pixel, width, height, source }
+}
+
+// How many nanometers a pixel is.
+pub fn DrawnPlot.pixel(self) -> F64 { (@high - @low) / @width }
+
+// The contents of each group of this class.
+pub fn DrawnPlot.groups(self, class: Str) -> List<Text> {
+  after_each(@source, "<g class=\"{class}\"").map(group => Text(group.cut_text("</g>").0))
+}
+
+// The points of the first shape in `source` that begins with `tag`, up to the word `points`.
+pub fn DrawnPlot.shape(self, source: Str, tag: Str) -> List<Point>? {
+  rest = try source.cut_text("{tag}=\"").1
+  rest.cut('"').0.words().map(pair => {
+    [x, y] = pair.split(',').map(part => number(part)) else panic("a bad point: {pair}")
+    Point { wavelength: @low + x * @pixel(), level: @height - y }
+  })
+}
+
+// The texts of this class as one, since a long sentence is wrapped.
+pub fn words_in(svg: Str, class: Str) -> Text {
+  after_each(svg, "<text class=\"{class}\"")
+    .map(text => after(text, ">").cut('<').0)
+    .join(" ")
+    .replace("&#39;", "'")
+}
+
+fn after(text: Str, marker: Str) -> Str {
+  from text
+
+  text.cut_text(marker).1 else panic("there's no {marker}")
+}
+
+fn after_each(text: Str, marker: Str) -> List<Text> {
+  copy text.split_text(marker).map(part => Text(part))[1..]
+}
+
+fn attribute(tag: Str, name: Str) -> Text { after(tag, " {name}=\"").cut('"').0 }
+
+fn number(text: Str) -> F64 { text.to_float() else panic("{text} isn't a number") }
