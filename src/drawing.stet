@@ -3,6 +3,7 @@ import markup
 import unicode
 import ./curves { Nanometers, Sample, Span }
 import ./palette
+import ./traces
 
 // The page's width inside its margins, unless a table needs more.
 pub const page_width = 1040.0
@@ -58,6 +59,27 @@ pub fn Plot.area(self, trace: [Sample]) -> Text {
   [first, ..] = trace else return ""
   last = trace[trace.size - 1]
   "{@x(first.wavelength)},{@height} {@line(trace)} {@x(last.wavelength)},{@height}"
+}
+
+const least_size = 2.0
+
+// Like `area`, but at least `least_size` high and wide. A faint or narrow one would otherwise be
+// rounded to a line on the axis, among the curves that run along it.
+pub fn Plot.visible_area(self, trace: [Sample]) -> Text {
+  [first, ..] = trace else return ""
+  (level, least_level) = (traces.height(trace), @top_level * least_size / @height)
+  (left, right) = (@x(first.wavelength), @x(trace[trace.size - 1].wavelength))
+  if right - left < least_size {
+    (from, top) = (px((left + right - least_size) / 2.0), @y(max(level, least_level)))
+    to = px(from + least_size)
+    return "{from},{@height} {from},{top} {to},{top} {to},{@height}"
+  }
+
+  if 0.0 < level < least_level {
+    @area(traces.scaled(trace, least_level / level))
+  } else {
+    @area(trace)
+  }
 }
 
 // Fills the area under the trace with the color of each wavelength.

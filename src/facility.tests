@@ -20,7 +20,8 @@ test "each signal is what a plain calculation gets from the files" (seed: u32) {
     for column, channel in lab.channels {
       expect report.channel_name(column) == channel.name
 
-      // An emission that's cut off takes 0.001 nm to reach 0, where the model's drops at once.
+      // An emission that's cut off takes 0.001 nm to reach 0, which the model's integral leaves
+      // out.
       tolerance = dye.excitation(channel) * 0.001 / dye.emitted() + 1e-8
       signal = F64(report.signals.by_dye[row][column]) / F64(full_signal)
       expect (signal - dye.signal(channel)).abs() <= tolerance

@@ -55,7 +55,11 @@ pub fn PlainCurve.high(self) -> Int { @points[@points.size - 1].0 }
 
 // From 0 to 1, at any wavelength.
 pub fn PlainCurve.level(self, at: F64) -> F64 {
-  if @kind == :emission and not (F64(@low()) <= at <= F64(@high())) { return 0.0 }
+  nearest = at.clamp(F64(@low()), F64(@high()))
+  if @kind == :emission and at != nearest {
+    return @level(nearest) * max(1.0 - (at - nearest).abs() / 0.001, 0.0)
+  }
+
   if at <= F64(@low()) { return F64(@points[0].1) / 100.0 }
   for i in 1..@points.size {
     ((low, from), (high, to)) = (@points[i - 1], @points[i])

@@ -99,7 +99,10 @@ fn leaked_light(optics: Optics, leak: Leak, span: Span) -> List<Sample> {
 }
 
 pub fn shade(plot: Plot, report: Report, leak: Leak, trace: [Sample]) -> Html {
-  area = drawing.hatched(plot.area(traces.trimmed(trace)), dye_color(report.optics.dyes[leak.dye]))
+  area = drawing.hatched(
+    plot.visible_area(traces.trimmed(trace)),
+    dye_color(report.optics.dyes[leak.dye]),
+  )
   "<g class=\"leak\"><title>{report.describe_leak(leak)}</title>{area}</g>\n"
 }
 

@@ -17,10 +17,19 @@ pub fn of_product(factors: [Curve], wanted: Span) -> List<Sample> {
   points.sort()
   points.dedup()
 
-  samples = points.filter_map(wavelength => Sample {
-    wavelength,
-    level: try product_at(factors, wavelength),
-  })
+  var samples = List<Sample>()
+  for wavelength in points {
+    level = product_at(factors, wavelength) else continue
+
+    // There's no wavelength halfway along a single step, but if one curve drops to 0 in it as
+    // another rises from 0, all of a leak may be there.
+    if level == 0.0
+        and samples.last() == Sample { wavelength: wavelength - curves.step, level: 0.0 } {
+      samples.push(Sample { wavelength, level: product_just_below(factors, wavelength) })
+    }
+
+    samples.push(Sample { wavelength, level })
+  }
 
   thinned(samples, Nanometers.units(width / columns + 1))
 }
@@ -30,6 +39,18 @@ fn product_at(factors: [Curve], point: Nanometers) -> F64? {
   for factor in factors {
     if not factor.span.has(point) { return none }
     product *= factor.level_at(point)
+  }
+
+  product
+}
+
+// The product half a step below `point`.
+fn product_just_below(factors: [Curve], point: Nanometers) -> F64 {
+  var product = 1.0
+  for factor in factors {
+    below = point - curves.step
+    if not (factor.span.has(below) and factor.span.has(point)) { return 0.0 }
+    product *= (factor.level_at(below) + factor.level_at(point)) / 2.0
   }
 
   product

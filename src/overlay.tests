@@ -1,0 +1,196 @@
+// Where each leak is shaded, and how large, in the emission plot and in the close-ups.
+import ./chart
+import ./curve_files
+import ./fixtures
+import ./labs { Lab, PlainChannel, PlainCurve, PlainDye, integral }
+import ./leaks { Limit }
+import ./pictures { DrawnPlot, Picture, Point }
+
+fn PlainCurve.curve(self) -> Curve {
+  fixtures.curve(@kind, @points.map(((at, percent)) => (at, F64(percent) / 100.0)), @name)
+}
+
+fn Lab.report(self, limit: Limit) -> Report {
+  dyes = @dyes.map(dye => Dye {
+    name: dye.name,
+    absorption: dye.absorption.curve(),
+    emission: dye.emission.curve(),
+  })
+
+  channels = @channels.map(channel => {
+    fixtures.channel(channel.name, channel.lasers, channel.filters.map(filter => filter.curve()))
+  })
+
+  Report.new(Optics.new(dyes, channels), limit, 1)
+}
+
+// The hatched shapes in the plot that are titled as this leak.
+fn shades(plot: DrawnPlot, report: Report, leak: Leak) -> List<List<Point>> {
+  plot.groups("leak")
+    .filter(
+      group => group.contains("<title>{report.describe_leak(leak)}</title>")
+        and group.contains("url(#hatch)")
+    )
+    .filter_map(group => plot.shape(group, `<polygon class="hatched" points`))
+}
+
+fn height_of(shape: [Point]) -> F64 { shape.map(point => point.level).max() else 0.0 }
+
+// In pixels times nanometers.
+fn area_below(shape: [Point], cut: F64 = 10_000.0) -> F64 {
+  var area = 0.0
+  for i in 1..shape.size {
+    (left, right) = (shape[i - 1], shape[i])
+    width = min(right.wavelength, cut) - left.wavelength
+    if width <= 0.0 { continue }
+    rise = (right.level - left.level) * width / (right.wavelength - left.wavelength)
+    area += width * (left.level + rise / 2.0)
+  }
+
+  area
+}
+
+// How far off an area may be: a strip half a pixel wide, and the rounding of heights to 0.1 pixel.
+fn slack(plot: DrawnPlot, shape: [Point]) -> F64 {
+  height_of(shape) * max(plot.pixel(), 1.0) / 2.0
+    + 0.05 * (shape[shape.size - 1].wavelength - shape[0].wavelength)
+}
+
+// The light that passes the channel's filters, from the plot's left edge up to `cut`.
+fn PlainDye.passed(self, channel: PlainChannel, plot: DrawnPlot, cut: F64 = 10_000.0) -> F64 {
+  integral(@emission.low(), @emission.high(), at => {
+    if plot.low <= at <= min(plot.high, cut) { @light(channel, at) } else { 0.0 }
+  })
+}
+
+// A trace is thinned to a thousand columns across the chart, which here spans under 650 nm. So even
+// in a close-up, it can leave the axis this much before the light begins.
+const column_width = 0.65
+
+fn expect_follows_light(plot: DrawnPlot, shade: [Point], dye: PlainDye, channel: PlainChannel) {
+  (first, last) = (shade[0].wavelength, shade[shade.size - 1].wavelength)
+  expect area_below(shade) > 0.0 and height_of(shade) >= 2.0
+  expect plot.low <= first and last <= plot.high and height_of(shade) <= plot.height
+
+  // It begins and ends where there's light, and leaves out only a faint tail.
+  marks = List.filled_by(1200, i => 300.0 + F64(i) / 2.0)
+    + [F64(dye.emission.low()) - 0.0005, F64(dye.emission.high()) + 0.0005]
+  lit = marks.filter(at => dye.light(channel, at) > 0.0).sorted_by(at => at)
+  reach = 0.5 + column_width + 2.0 * plot.pixel()
+  expect lit[0] - reach <= first and last <= lit[lit.size - 1] + reach
+  peak = lit.map(at => dye.light(channel, at)).max() else 0.0
+  faint = peak / 100.0 * (1.0 + 1e-9)  // Light of exactly 1% may be rounded either way.
+  expect lit.all(at => first - reach <= at <= last + reach or dye.light(channel, at) <= faint)
+
+  // Its area is spread over the wavelengths as the light is. The model has none to spread if all of
+  // the light is in the 0.001 nm that a cut-off glow takes to reach 0.
+  whole = dye.passed(channel, plot)
+  if whole == 0.0 { return }
+  for step in 0..30 {
+    cut = 420.0 + 13.0 * F64(step)
+    expected = area_below(shade) * dye.passed(channel, plot, cut) / whole
+    expect (area_below(shade, cut) - expected).abs() <= slack(plot, shade)
+  }
+}
+
+// A shade that would be under two pixels high or wide is enlarged to that.
+fn is_to_scale(plot: DrawnPlot, shape: [Point]) -> Bool {
+  width = (shape[shape.size - 1].wavelength - shape[0].wavelength) / plot.pixel()
+  height_of(shape) > 2.05 and width > 2.05
+}
+
+fn expect_area(plot: DrawnPlot, shade: [Point], expected: F64, tolerance: F64) {
+  expect area_below(shade) >= expected - tolerance
+  if is_to_scale(plot, shade) { expect area_below(shade) <= expected + tolerance }
+}
+
+test "in the emission plot, a shade is the part of the dye's glow that leaks" (
+  seed: u32,
+  is_strict: Bool,
+) {
+  lab = Lab.generate(seed)
+  report = lab.report(if is_strict { 0 } else { 5 })
+  plot = Picture.read(chart.svg(report)).emission
+  expect plot.groups("leak").size == report.leaks.size
+  for leak in report.leaks {
+    (dye, channel) = (lab.dyes[leak.dye], lab.channels[leak.channel])
+    [shade] = shades(plot, report, leak) else panic("it's shaded once")
+    expect_follows_light(plot, shade, dye, channel)
+
+    full_height = height_of(plot.shape(plot.groups("dye")[leak.dye], "<polyline points") else [])
+    strongest = lab.channels.map(each => dye.excitation(each)).max() else 0.0
+    expected = full_height * dye.passed(channel, plot) * dye.excitation(channel) / strongest
+    expect_area(plot, shade, expected, slack(plot, shade) + expected / 1000.0)
+  }
+}
+
+test "a leak is shaded in its channel's close-up and no other, with an area to match its percentage" (
+  seed: u32,
+  is_strict: Bool,
+) {
+  lab = Lab.generate(seed)
+  report = lab.report(if is_strict { 0 } else { 5 })
+  close_ups = Picture.read(chart.svg(report)).close_ups
+  expect close_ups.map(plot => plot.title) == lab.channels.map(channel => channel.name)
+  for column, plot in close_ups {
+    channel = lab.channels[column]
+    var lights = List<(Size, List<Point>)>()
+    for leak in report.leaks.filter(leak => leak.channel == column) {
+      [shade] = shades(plot, report, leak) else panic("it's shaded once")
+      expect_follows_light(plot, shade, lab.dyes[leak.dye], channel)
+      lights.push((leak.dye, shade))
+    }
+
+    expect plot.groups("leak").size == lights.size
+    if report.assignment.dye_in(column) is some(own) {
+      lights.push((own, plot.shape(plot.source, "</g>\n<polygon points") else panic("it's drawn")))
+    }
+
+    shares = lights.map(((row, _)) => {
+      dye = lab.dyes[row]
+      dye.excitation(channel) * dye.passed(channel, plot) / dye.emitted()
+        / F64(report.reference(row))
+    })
+
+    // The largest shape that wasn't enlarged sets the scale for the others.
+    largest = lights.find_max_by(((_, shape)) => (is_to_scale(plot, shape), area_below(shape)))
+      else continue
+    if not is_to_scale(plot, lights[largest].1) { continue }
+    for i, (_, shape) in lights {
+      (ratio, unit) = (shares[i] / shares[largest], lights[largest].1)
+      expect_area(
+        plot,
+        shape,
+        ratio * area_below(unit),
+        slack(plot, shape) + ratio * slack(plot, unit),
+      )
+    }
+  }
+}
+
+test "a leak that's too faint or too narrow to draw to scale still has a shade, where it leaks" {
+  // The last filter opens only in the 0.001 nm in which the glow drops to 0.
+  (filter, low, high) = each(
+    ("300,0\n580,0\n581,0.0001\n900,0.0001", 580.0, 600.0),
+    ("300,0\n590,0\n590.005,1\n590.01,0\n900,0", 590.0, 590.0),
+    ("300,0\n600,0\n600.001,1\n900,1", 600.0, 600.0),
+  )
+  cut_off = Dye {
+    ..fixtures.dye("GFP", 490, 520),
+    emission: fixtures.curve(:emission, [(500, 0.0), (520, 1.0), (600, 0.5)]),
+  }
+
+  channels = [
+    fixtures.channel("Green", [490], [fixtures.band(500, 550)]),
+    fixtures.channel("Red", [490], [curve_files.parse("X", :transmission, filter)]),
+  ]
+  report = Report.new(Optics.new([cut_off], channels), 0, 1)
+  [leak] = report.leaks else panic("GFP leaks into Red")
+  picture = Picture.read(chart.svg(report))
+  for plot in [picture.emission, picture.close_ups[1]] {
+    [shade] = shades(plot, report, leak) else panic("it's shaded once")
+    expect area_below(shade) / plot.pixel() > 3.9
+    expect (shade[0].wavelength - low).abs() < column_width + 2.0 * plot.pixel()
+    expect (shade[shade.size - 1].wavelength - high).abs() < column_width + 2.0 * plot.pixel()
+  }
+}
