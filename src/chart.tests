@@ -1,6 +1,8 @@
 import ./fixtures { band, channel, curve, dye }
 import ./leaks { Limit }
 import ./optics { Channel, Dye, Optics }
+import ./pictures
+import ./signals { MinSignal }
 
 fn chart_of(dyes: [Dye], channels: [Channel]) -> Text {
   svg(Report.new(Optics.new(dyes, channels), 5, 1))
@@ -100,4 +102,29 @@ test "every leak is shaded, listed and marked in the table, and nothing else is"
       expect corners.size >= 3 and corners.all(((x, y)) => 0.0 <= x <= 1040.0 and 0.0 <= y <= 250.0)
     }
   }
+}
+
+test "the chart names each dye that's left out, with the true reason" (
+  setup: Setup,
+  min_signal: MinSignal,
+) {
+  report = Report.new(setup.optics(), 5, min_signal)
+  minimum = min_signal.text().without_trailing_zeros()
+  var sentences = List<Text>()
+  for dye, row in report.signals.by_dye {
+    if report.assignment.channel_of[dye] is not none { continue }
+    seeing = List
+      .filled_by(row.size, channel => Size(channel))
+      .filter(channel => row[channel] >= min_signal.units * 100_000)
+    expect seeing.all(channel => report.assignment.channel_of.has(channel))
+    reason = if seeing.is_empty() {
+      "none gets a signal of {minimum}% from it"
+    } else {
+      "each one that sees it is taken"
+    }
+
+    sentences.push("Dye {dye} has no channel: {reason}.")
+  }
+
+  expect pictures.words_in(svg(report), "left-out") == sentences.join(" ")
 }

@@ -23,6 +23,10 @@ pub fn Report.new(take optics: Optics, limit: Limit, min_signal: MinSignal) -> R
   claim result.leaks == leaks.find(result.signals, result.assignment, limit)
   claim result.warnings.starts_with(result.optics.warnings())
 
+  // There's one more warning exactly if the search was cut short.
+  claim result.warnings.size - result.optics.warnings().size
+    == if planning.plan(result.signals, limit).is_best { 0 } else { 1 }
+
   estimates = Signals.estimate(optics, min_signal)
   planning.Plan { assignment, is_best } = planning.plan(estimates, limit)
   found = leaks.find(estimates, assignment, limit)
