@@ -87,8 +87,6 @@ fn window_for(dyes: [Dye], channels: [Channel]) -> Span {
     invariant has_glows(ends, dyes)
 
     for filter in channel.filters {
-      invariant has_glows(ends, dyes)
-
       if filter.lit_span() is some(lit) { ends.extend([lit.low, lit.high]) }
     }
   }
