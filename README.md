@@ -56,16 +56,40 @@ As many dyes as possible get a channel. Among the ways to do that, it takes the 
 cross-talk above the limit in the channels that are used, and then the brightest.
 
 ## What's proved, and what's tested
-Proved:
-- An assignment never has a channel twice, or two channels for a dye. That a channel is free is
-  checked each time that a dye is given one.
-- No curve is read beyond its measured wavelengths unless it has been extended, and the report has a
-  warning for each curve that was. Printing and drawing the warnings is only tested.
-- Given the signals, the report's leaks are exactly the pairs of a dye and a wrong channel that are
-  above the limit. A dye that's brighter in a wrong channel than in its own is always among them.
+The proofs are about runs that finish. They don't rule out a crash.
 
-Only tested:
-- Each of those leaks is shaded and listed in the SVG, on generated microscopes.
-- The signals, against calculus, sums of thin slices and a separate calculation in Python.
-- The assignment is the best one, against trying them all for up to five dyes and five channels.
-- Reading the files, and never saving the chart over one of them.
+Proved:
+- **Channels.** An assignment never has a channel twice, or two channels for a dye, and a dye's
+  channel gets at least the minimum signal from it. That any dye gets a channel is only tested.
+- **Warnings.** Once the files are read, every dye, laser and filter is kept, and each curve keeps
+  its samples and the range that was measured. No curve is read beyond that range unless it has been
+  extended, and the report and its summary have a warning for each curve that was. What the warning
+  says is only tested.
+- **Signals.** The report has a signal for each dye and channel that was read, in that pair's place,
+  and uses the limit and the minimum signal on the command line. The arithmetic that gives a signal
+  is only tested.
+- **Sampling.** A curve's samples stay in order when it's extended, and it's read at a sample or
+  between the two on either side. The steps of an integral include every sample in its range, and
+  that range takes in all of each dye's measured glow.
+- **Leaks.** Given the signals, the report's leaks are exactly the pairs of a dye and a wrong
+  channel that are above the limit. Each has the right percentage, and a line in the summary. A dye
+  that's brighter in a wrong channel than in its own is always among them.
+- **Saving.** Saving the chart is the only change that the program makes to any file, and its path
+  has first passed the check against the folder that was read. That this check recognizes a
+  measurement is only tested.
+
+Checked at run time:
+- A channel is free each time that a dye is given it.
+- A curve's samples are in order when it's first made.
+
+Only tested, mostly on generated microscopes:
+- Each leak is listed in the SVG, and shaded in the emission plot and in its own channel's close-up,
+  at the wavelengths that leak and with the right area.
+- Exactly the curves that fall short have a warning printed and charted, and their lines are dotted
+  where they weren't measured. A dye that's left out is named, with the reason.
+- The signals, against calculus, a plain model and a separate calculation in Python. Files that
+  sample the same shapes differently give the same signals, to within a hundred-millionth.
+- The assignment is the best one, against trying them all for up to five dyes and five channels,
+  with several minimum signals. As many dyes as possible get a channel, for up to 14 of each.
+- Reading the files, and never saving the chart over one of them, even through a link or `..`. A
+  link that someone changes while the program runs isn't noticed.
