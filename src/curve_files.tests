@@ -53,3 +53,11 @@ test "damaged input is refused, or gives levels from 0 to 1" (kind: Kind, edits:
   parsed = parse("X", kind, bytes.utf8_lossy()) catch _ { return }
   for point in curves.corners([parsed], parsed.span) { expect 0.0 <= parsed.level_at(point) <= 1.0 }
 }
+
+test "a first row isn't taken for a header because of a sign or an unseen space" {
+  start = each("+", "\u{a0}")
+  expect parse("X", :transmission, "{start}520,1\n500,0\n550,0\n")
+    == curve(:transmission, [(500, 0.0), (520, 1.0), (550, 0.0)])
+  expect refusal(:transmission, "-520,1\n500,0\n550,0\n")
+    == "line 1: -520 isn't a wavelength in nanometers, from 100 to 10000"
+}
