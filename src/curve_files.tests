@@ -61,3 +61,15 @@ test "a first row isn't taken for a header because of a sign or an unseen space"
   expect refusal(:transmission, "-520,1\n500,0\n550,0\n")
     == "line 1: -520 isn't a wavelength in nanometers, from 100 to 10000"
 }
+
+test "a row of numbers counts the same wherever it is in the file" {
+  space = each("", " ", "\u{a0}", "\u{2009}")
+  sign = each("", "+", "-", "\u{2212}")
+  number = each("520", "0520", "520,5", "5.2E+02", ".52e3", ",52e3")
+  row = "\"{space}{sign}{number}\";1\n"
+  (first, last) = ("{row}500;0\n550;0\n", "500;0\n550;0\n{row}")
+  expect refusal(:transmission, first) == refusal(:transmission, last).replace("line 3", "line 1")
+  if refusal(:transmission, last) == "accepted" {
+    expect parse("X", :transmission, first) == parse("X", :transmission, last)
+  }
+}
