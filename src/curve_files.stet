@@ -44,7 +44,15 @@ pub fn parse(name: Str, kind: Kind, text: Str) -> Curve {
 }
 
 // A first row with a mistyped wavelength, such as 4O0, isn't a header.
-fn is_header(row: Row) -> Bool { not (row.cells[0].get(0) is some(byte) and byte.is_digit()) }
+fn is_header(row: Row) -> Bool { not begins_like_number(row.cells[0]) }
+
+fn begins_like_number(text: Str) -> Bool {
+  for char in text.chars {
+    if not (char.is_space() or char is '+' | '-' | '−' | '.' | ',') { return char.is_digit() }
+  }
+
+  false
+}
 
 // Many instruments scan from red to blue, so the rows may come in any order.
 fn readings_in_order(rows: [Row]) -> List<Reading> {

@@ -1,6 +1,7 @@
 // CSV as a spreadsheet saves it, whether in English or in Dutch, with semicolons and decimal
 // commas.
 import csv
+import unicode
 import ./curves { Nanometers }
 
 // What's wrong with a file, in words for the person who keeps it.
@@ -15,7 +16,7 @@ pub fn Row.mistake(self, message: Str) -> Mistake { Mistake { message: "line {@l
 pub fn rows(text: Str) -> List<Row> {
   var reader = csv.reader(text, csv.guess_separator(text)), found = List<Row>()
   while reader.next() catch e { fail Mistake { message: "{e}" } } {
-    var cells = reader.row.map(cell => Text(cell.trim()))
+    var cells = reader.row.map(cell => Text(unicode.trim(cell)))
     while cells.last() == "" { _ = cells.pop() }
     if not cells.is_empty() { found.push(Row { line: reader.line, cells }) }
   }
