@@ -73,3 +73,9 @@ test "a row of numbers counts the same wherever it is in the file" {
     expect parse("X", :transmission, first) == parse("X", :transmission, last)
   }
 }
+
+test "a comma in a Dutch file's header isn't taken for its separator" {
+  header = each("Golflengte, nm;Transmissie, %", "BP525, in %")
+  expect parse("X", :transmission, "{header}\n500;25,0\n510;100,0\n")
+    == curve(:transmission, [(500, 0.25), (510, 1.0)])
+}
