@@ -79,3 +79,21 @@ test "a comma in a Dutch file's header isn't taken for its separator" {
   expect parse("X", :transmission, "{header}\n500;25,0\n510;100,0\n")
     == curve(:transmission, [(500, 0.25), (510, 1.0)])
 }
+
+test "the words in a header have no say in how the rows are split" (titles: [List<u8>; 2]) {
+  (separator, mark) = each((",", "."), (";", ","), (";", "."), ("\t", ","), ("\t", "."))
+  ending = each("\n", "{separator}\r\n")
+  quote = each("", "\"")
+  words = [" nm", ",", ";", "|", " 0,5", " 488", "\n(air)"]
+  header = titles.map(picks => {
+    title = "Title" + picks.map(pick => words[Int(pick) % words.size]).join("")
+    if title.contains(separator) or title.contains("\n") { "\"{title}\"" } else { title }
+  })
+
+  var text = header.join(separator) + "\n"
+  for row in [["500", "0.25"], ["510", "1.0"]] {
+    text.add(row.map(cell => "{quote}{cell.replace(".", mark)}{quote}").join(separator) + ending)
+  }
+
+  expect parse("X", :transmission, text) == curve(:transmission, [(500, 0.25), (510, 1.0)])
+}
