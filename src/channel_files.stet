@@ -1,4 +1,5 @@
 // Reads a microscope's list of channels, which has rows such as `Green,488,BP525-50 + detector`.
+import csv
 import unicode
 import ./curves { Nanometers }
 import ./sheets { Mistake, Row }
@@ -6,7 +7,7 @@ import ./sheets { Mistake, Row }
 pub data Entry { name: Text, lasers: List<Nanometers>, filters: List<Text> }
 
 pub fn parse(text: Str) -> List<Entry> {
-  rows = sheets.rows(text)
+  rows = sheets.rows(text, csv.guess_separator(text))
   header = rows.first().map(row => row.cells.join(",").lower_ascii())
   if header != "channel,lasers,filters" {
     fail Mistake { message: "the first row has to be: channel,lasers,filters" }

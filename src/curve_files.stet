@@ -1,4 +1,5 @@
 // Reads a curve from a file that has a wavelength and a reading in each row.
+import csv
 import ./curves { Curve, Kind, Nanometers, Sample }
 import ./sheets { Mistake, Row }
 
@@ -13,7 +14,7 @@ pub fn parse(name: Str, kind: Kind, text: Str) -> Curve {
     result.span == result.measured and result.name == name and result.kind == kind
   }
 
-  rows = sheets.rows(text)
+  rows = sheets.rows(text, separator_of(text))
   header = if rows.first() is some(first) and is_header(first) { rows[..1] } else { rows[..0] }
   readings = readings_in_order(rows[header.size..])
   if readings.size < 2 {
@@ -41,6 +42,12 @@ pub fn parse(name: Str, kind: Kind, text: Str) -> Curve {
   })
 
   Curve.new(name, kind, samples)
+}
+
+// Only the rows of numbers have a say, since a header's words may have any punctuation in them.
+fn separator_of(text: Str) -> csv.Separator {
+  lines = text.trim_prefix("\u{feff}").lines()
+  csv.guess_separator(lines.filter(line => begins_like_number(line.trim_prefix("\""))).join("\n"))
 }
 
 // A first row with a mistyped wavelength, such as 4O0, isn't a header.

@@ -13,8 +13,8 @@ pub fn Row.mistake(self, message: Str) -> Mistake { Mistake { message: "line {@l
 
 // Returns the rows that aren't blank, without the spaces around a cell or the empty cells at the
 // end.
-pub fn rows(text: Str) -> List<Row> {
-  var reader = csv.reader(text, csv.guess_separator(text)), found = List<Row>()
+pub fn rows(text: Str, separator: csv.Separator) -> List<Row> {
+  var reader = csv.reader(text, separator), found = List<Row>()
   while reader.next() catch e { fail Mistake { message: "{e}" } } {
     var cells = reader.row.map(cell => Text(unicode.trim(cell)))
     while cells.last() == "" { _ = cells.pop() }
