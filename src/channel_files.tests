@@ -22,3 +22,8 @@ test "each mistake is explained" {
   expect refusal(each("Green,488,525/50", "Green,488,A+"))
     == "line 2: a filter's name is that of its file, so it can't be empty or have a / in it"
 }
+
+test "two lasers with a comma between them aren't read as one" {
+  expect refusal("Green,\"488,561\",A")
+    == "line 2: 488,561 could mean 488 + 561 or 488.561. Write it as one of those"
+}

@@ -97,3 +97,10 @@ test "the words in a header have no say in how the rows are split" (titles: [Lis
 
   expect parse("X", :transmission, text) == curve(:transmission, [(500, 0.25), (510, 1.0)])
 }
+
+test "a count with a mark between its thousands isn't read as a thousandth of that" {
+  expect refusal(:emission, "500;987\n510;25.000\n520;640\n")
+    == "line 2: 25.000 could mean 25000 or 25.0000. Write it as one of those"
+  expect refusal(:absorption, "500,987\n510,\"1,234\"\n520,640\n")
+    == "line 2: 1,234 could mean 1234 or 1,2340. Write it as one of those"
+}
