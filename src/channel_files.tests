@@ -27,3 +27,18 @@ test "two lasers with a comma between them aren't read as one" {
   expect refusal("Green,\"488,561\",A")
     == "line 2: 488,561 could mean 488 + 561 or 488.561. Write it as one of those"
 }
+
+type Laser = Int where 200 <= it <= 1300
+
+test "a list of lasers is read as those lasers, or refused unless it has + between them" (
+  first: Laser,
+  second: Laser,
+) {
+  between = each("+", " + ", ",", ", ", ";", "/", " ", "-", "&")
+  entries = parse("channel,lasers,filters\nA,\"{first}{between}{second}\",F") catch _ {
+    expect not between.contains("+") or first == second
+    return
+  }
+
+  expect entries[0].lasers == [Nanometers.units(first * 1000), Nanometers.units(second * 1000)]
+}

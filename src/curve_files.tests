@@ -104,3 +104,36 @@ test "a count with a mark between its thousands isn't read as a thousandth of th
   expect refusal(:absorption, "500,987\n510,\"1,234\"\n520,640\n")
     == "line 2: 1,234 could mean 1234 or 1,2340. Write it as one of those"
 }
+
+type Count = Int where 0 <= it <= 3000
+
+test "a spreadsheet's counts are read as meant, or refused if their thousands are marked" (
+  drawn: List<Count>,
+) {
+  (separator, decimal, thousands) =
+    each((",", ".", ","), (";", ",", "."), ("\t", ".", ","), ("\t", ",", "."))
+  (is_marked, fraction) = (each(false, true), each("", "{decimal}0", "{decimal}000"))
+  counts = drawn + [0, 3000]
+  var text = "", points = List<(Int, F64)>()
+  for i, count in counts {
+    whole = if is_marked { count.with_commas().replace(",", thousands) } else { "{count}" }
+    text.add("{500 + i}{separator}\"{whole}{fraction}\"\n")
+    points.push((500 + i, F64(count) / 3000.0))
+  }
+
+  if is_marked and refusal(:emission, text) != "accepted" { return }
+  expect parse("X", :emission, text) == curve(:emission, points)
+}
+
+test "three decimals are read as that wherever the file leaves no doubt" {
+  text = each(
+    "500,0\n510,1.125\n520,9",
+    "500;0\n510;1,125\n520;9",
+    "500.0;0\n510;1.125\n520;9",
+    "500\t0,0\n510\t1,125\n520\t9",
+    "500\t0\n510\t1.125\n520\t9.000",
+  )
+  expect parse("X", :emission, text) == curve(:emission, [(500, 0.0), (510, 0.125), (520, 1.0)])
+  expect parse("X", :transmission, "nm;%\n500;12.500\n510;100")
+    == curve(:transmission, [(500, 0.125), (510, 1.0)])
+}
