@@ -25,6 +25,10 @@
   even if it ends at 0, and so does an emission curve that ends above 0.
 - A reading up to 5% of full scale below 0, or above a filter's 100%, is noise and is cut off. One
   that's further out is refused, as is a wavelength that's repeated or outside 100 to 10,000 nm.
+- A number that could mean two things is refused: lasers written as 488,561, or a dye's reading such
+  as 25.000 if nothing else in its file shows that the mark is a decimal one. A point is always one
+  in a file that's separated by commas, and so is a comma in a reading that follows a semicolon.
+- A curve's first row is its header unless it begins like a number.
 - Wavelengths are rounded to 0.001 nm. Cross-talk is rounded up to 0.1%, so a leak is listed exactly
   if the number that's shown is above the limit.
 - A dye with no channel is still in the sample. Its leaks are measured against its brightest signal,

@@ -34,7 +34,7 @@ fn parse_entry(row: Row) -> Entry {
 
   var lasers = List<Nanometers>()
   for part in laser_cell.split('+') {
-    laser = row.wavelength(part.trim())
+    laser = parse_laser(row, unicode.trim(part))
     if lasers.has(laser) { fail row.mistake("the laser {part.trim()} is listed twice") }
     lasers.push(laser)
   }
@@ -45,4 +45,14 @@ fn parse_entry(row: Row) -> Entry {
   }
 
   Entry { name, lasers, filters }
+}
+
+fn parse_laser(row: Row, text: Str) -> Nanometers {
+  laser = row.wavelength(text)
+  (before, some(after)) = text.cut(',') else return laser
+  if after.to_float() is some(number) and curves.wavelength(number) is not none {
+    fail row.ambiguous(text, "{before} + {after}", "{before}.{after}")
+  }
+
+  laser
 }

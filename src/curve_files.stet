@@ -14,11 +14,19 @@ pub fn parse(name: Str, kind: Kind, text: Str) -> Curve {
     result.span == result.measured and result.name == name and result.kind == kind
   }
 
-  rows = sheets.rows(text, separator_of(text))
+  separator = separator_of(text)
+  rows = sheets.rows(text, separator)
   header = if rows.first() is some(first) and is_header(first) { rows[..1] } else { rows[..0] }
   readings = readings_in_order(rows[header.size..])
   if readings.size < 2 {
     fail Mistake { message: "a curve needs at least two wavelengths" }
+  }
+
+  // Commas between cells go with a decimal point, and semicolons with a decimal comma. Any other
+  // mark may be between thousands, though never in a filter's readings.
+  if kind != :transmission {
+    if separator != ',' { check_not_thousands(readings, ".") }
+    if separator != ';' { check_not_thousands(readings, ",") }
   }
 
   is_in_percent = header.any(row => row.cells.any(cell => cell.contains("%")))
@@ -77,6 +85,35 @@ fn readings_in_order(rows: [Row]) -> List<Reading> {
   }
 
   readings
+}
+
+// Fails if `mark` could be between thousands wherever it's used, and that would give another curve.
+fn check_not_thousands(readings: [Reading], mark: Str) {
+  var doubtful: Row? = none, has_unmarked = false
+  for reading in readings {
+    [wavelength, value] = reading.row.cells else panic("a reading has two cells")
+    if wavelength.contains(mark) { return }
+    if value.contains(mark) {
+      if not could_be_thousands(value, mark) { return }
+      if doubtful is none { doubtful = reading.row }
+    } else if reading.value != 0.0 {
+      has_unmarked = true
+    }
+  }
+
+  if has_unmarked and doubtful is some(row) {
+    value = row.cells[1]
+    fail row.ambiguous(value, value.replace(mark, ""), "{value}0")
+  }
+}
+
+// True for 25.000, and not for 0.250, 25.00 or 2500.000.
+fn could_be_thousands(number: Str, mark: Str) -> Bool {
+  (before, some(after)) = number.cut_text(mark) else return false
+  before.to_int() is some(thousands)
+    and thousands is -999..=-1 | 1..=999
+    and after.size == 3
+    and after.bytes.all(byte => byte.is_digit())
 }
 
 fn peak(readings: [Reading]) -> F64 {

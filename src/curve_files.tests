@@ -1,4 +1,4 @@
-import ./fixtures { curve }
+import ./fixtures { curve, nm }
 
 fn refusal(kind: Kind, text: Str) -> Text {
   _ = parse("X", kind, text) catch e { return e.message }
@@ -122,7 +122,12 @@ test "a spreadsheet's counts are read as meant, or refused if their thousands ar
   }
 
   if is_marked and refusal(:emission, text) != "accepted" { return }
-  expect parse("X", :emission, text) == curve(:emission, points)
+
+  // If every count is marked they all shrink alike, which changes only the last bit of a level.
+  parsed = parse("X", :emission, text)
+  for (at, level) in points {
+    expect (parsed.level_at(nm(at)) - level).abs() <= if is_marked { F64.epsilon() } else { 0.0 }
+  }
 }
 
 test "three decimals are read as that wherever the file leaves no doubt" {

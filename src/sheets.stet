@@ -11,6 +11,10 @@ pub data Row { line: Size, cells: List<Text> }
 
 pub fn Row.mistake(self, message: Str) -> Mistake { Mistake { message: "line {@line}: {message}" } }
 
+pub fn Row.ambiguous(self, cell: Str, one: Str, other: Str) -> Mistake {
+  @mistake("{cell} could mean {one} or {other}. Write it as one of those")
+}
+
 // Returns the rows that aren't blank, without the spaces around a cell or the empty cells at the
 // end.
 pub fn rows(text: Str, separator: csv.Separator) -> List<Row> {
