@@ -128,6 +128,16 @@ test "a measurement can't be reached by a link or by .." with scenarios {
   })
 }
 
+test "a link to a file that isn't there yet doesn't put the chart among the measurements"
+    with scenarios {
+  in_lab(() => {
+    link("chart.svg", to: "lab/filters/blue.csv")
+    expect run_command("lab GFP -o chart.svg")
+      == refused("chart.svg is a link to a file that isn't there")
+    expect read_file("lab/filters/blue.csv") is none
+  })
+}
+
 test "a measurement that the staff linked to isn't replaced, but an earlier chart is"
     with scenarios {
   (is_dye, out) = each(
