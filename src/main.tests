@@ -1,5 +1,6 @@
 // These tests run the real main on a simulated machine.
 import file_details
+import io
 import server/scenarios { CommandResult, main_host, read_file, run_command, write_file }
 import ./labs { Lab, PlainCurve }
 import ./pictures { DrawnPlot, Picture, Point }
@@ -135,6 +136,30 @@ test "a link to a file that isn't there yet doesn't put the chart among the meas
     expect run_command("lab GFP -o chart.svg")
       == refused("chart.svg is a link to a file that isn't there")
     expect read_file("lab/filters/blue.csv") is none
+  })
+}
+
+fn names_in_lab() -> List<Text> {
+  main_host().run_function(() => io.walk("lab", _ => true).map(entry => entry.name))
+}
+
+test "however -o leads among the measurements, no file there is changed or added" with scenarios {
+  folder = each("lab", "shortcut", "lab/dyes/..")
+  name = each("channels.csv", "filters/red.csv", "filters/new.csv", "dyes/new", "dyes/Cy3/new.csv")
+  link_count = each(0..3)
+  in_lab(() => {
+    link("shortcut", to: "lab")
+    var out = "{folder}/{name}"
+    for i in 0..link_count {
+      link(system.any_path("link{i}"), to: system.any_path(out))
+      out = "link{i}"
+    }
+
+    before = names_in_lab()
+    exit_code = run_command("lab GFP -o {out}").exit_code
+    expect names_in_lab() == before
+    for (path, text) in lab { expect read_file(path) == text }
+    expect exit_code == 2
   })
 }
 
