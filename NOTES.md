@@ -40,5 +40,5 @@
   as possible still get a channel.
 - The chart isn't saved as channels.csv, or anywhere in filters/ or dyes/. If there's a link in one
   of those two, the program can't see where it leads, so the only files that it then replaces are
-  earlier charts and empty ones.
+  earlier charts and empty ones. Nor is it saved through a link to a file that isn't there.
 - A dye's name may be typed in any case, but only once. channels.csv has to be UTF-8.

@@ -24,6 +24,11 @@ pub fn check_output(folder: Path, path: Path) {
     fail Mistake { message: "the chart can't be saved among the measurements" }
   }
 
+  // Saving would follow such a link, but the check above can't tell where to.
+  if io.stat(path) is none and io.stat_no_follow(path) is not none {
+    fail Mistake { message: "{path} is a link to a file that isn't there" }
+  }
+
   // The program may not follow a link out of the folder, so any file could be where one leads.
   if holds_other_data(path) and has_links(folder) {
     fail Mistake {
