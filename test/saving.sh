@@ -29,6 +29,10 @@ save 0 chart.svg
 save 0 chart.svg
 save 0 /dev/stdout
 cmp out chart.svg
+save 3 chart.svg/chart.svg
+
+# This is what a shell passes for -o >(command).
+"$PROGRAM" lab DAPI -o /dev/fd/3 3>&1 > /dev/null | cmp - chart.svg
 
 # Saving replaces a name, so a hard link's other name keeps its contents.
 rm lab/dyes/Cy5
