@@ -105,6 +105,20 @@ fn link(at: Path, to: Path) {
   main_host().run_function(() => file_details.make_symlink(to, at))
 }
 
+test "the exit code says whether the input or the output was at fault" with scenarios {
+  out = each("nowhere/chart.svg", "notes.txt/chart.svg", "loop", "loop/chart.svg", "lab")
+  in_lab(() => {
+    write_file("notes.txt", "old")
+    link("loop", to: "loop")
+    result = run_command("lab GFP -o {out}")
+    expect result.exit_code == 3 and result.stderr.contains("spectra: the chart wasn't written: ")
+    for input in ["nowhere GFP", "notes.txt GFP", "loop GFP", "lab Cy9"] {
+      expect run_command("{input} -o {out}").exit_code == 2
+      expect run_command("{input} -o notes.txt").exit_code == 2
+    }
+  })
+}
+
 test "a measurement can't be reached by a link or by .." with scenarios {
   (out, folder) = each(
     ("lab/../lab/channels.csv", "lab"),
