@@ -20,12 +20,16 @@ pub fn load(folder: Path, dye_names: [Text]) -> Optics {
 
 // Fails if saving to `path` could replace a file that the staff keep.
 pub fn check_output(folder: Path, path: Path) {
+  // A pipe keeps nothing, and may have no real path to compare.
+  stat = io.stat(path)
+  if stat?.kind == :pipe { return }
+
   if is_among_measurements(folder, path) {
     fail Mistake { message: "the chart can't be saved among the measurements" }
   }
 
   // Saving would follow such a link, but the check above can't tell where to.
-  if io.stat(path) is none and io.stat_no_follow(path) is not none {
+  if stat is none and io.stat_no_follow(path) is not none {
     fail Mistake { message: "{path} is a link to a file that isn't there" }
   }
 

@@ -7,7 +7,6 @@ import system
 import ./chart
 import ./facility
 import ./leaks { Limit }
-import ./optics { Optics }
 import ./reports { Report }
 import ./sheets { Mistake }
 import ./signals { MinSignal }
@@ -53,30 +52,34 @@ claim before Report.new(optics, limit, min_signal) {
   }
 }
 
-fn load(options: Options) -> Optics {
-  folder = options.folder.path()
-  if options.out is some(out) { facility.check_output(folder, out.path()) }
-  facility.load(folder, options.dyes)
-}
-
 fn stop(exit_code: u8, message: Str) -> u8 {
   io.report(exit_code, "spectra: {system.unquoted_line(message)}")
 }
 
+fn not_written(error: io.Error) -> u8 { stop(3, "the chart wasn't written: {error.unquoted()}") }
+
 fn main() -> u8 {
   options = cli.read<Options>("spectra") catch e { return cli.report(e) }
-  optics = load(options) catch e {
+  (folder, out) = (options.folder.path(), options.out?.path())
+  optics = facility.load(folder, options.dyes) catch e {
     return match e {
       Mistake(mistake) => stop(2, mistake.message)
       io.Error(error) => stop(2, "{error.unquoted()}")
     }
   }
 
+  if out is some(path) {
+    facility.check_output(folder, path) catch e {
+      return match e {
+        Mistake(mistake) => stop(2, mistake.message)
+        io.Error(error) => not_written(error)
+      }
+    }
+  }
+
   report = Report.new(optics, options.limit, options.min_signal)
   for line in report.lines() { io.print_error(line) }
-  io.save_or_print(options.out?.path(), add => add(chart.svg(report))) catch e {
-    return stop(3, "the chart wasn't written: {e.unquoted()}")
-  }
+  io.save_or_print(out, add => add(chart.svg(report))) catch e { return not_written(e) }
 
   0
 }
