@@ -194,3 +194,30 @@ test "a leak that's too faint or too narrow to draw to scale still has a shade, 
     expect (shade[shade.size - 1].wavelength - high).abs() < column_width + 2.0 * plot.pixel()
   }
 }
+
+// Hatching dims whatever was drawn before it, and all hatching looks alike. So a leak can only be
+// told from the others if its outline comes after all the hatching.
+fn expect_outlines_on_top(plot: DrawnPlot, report: Report) {
+  tags = plot.source.split('<').list()
+  last_hatch = tags.find_last_where(tag => tag.contains("url(#hatch)")) else return
+  for leak in report.leaks {
+    color = dye_color(report.optics.dyes[leak.dye])
+    for shade in shades(plot, report, leak) {
+      expect tags[last_hatch..].any(
+        tag => tag.contains("stroke=\"{color}\"") and plot.shape(tag, " points") == shade
+      )
+    }
+  }
+}
+
+test "a leak into a wide channel that's unused doesn't bury one that matters" {
+  channels = [
+    fixtures.channel("Green", [490], [fixtures.band(470, 560)]),
+    fixtures.channel("Red", [550], [fixtures.band(580, 700)]),
+    fixtures.channel("Wide", [490, 550], [fixtures.band(450, 700)]),
+  ]
+  dyes = [fixtures.dye("GFP", 490, 520), fixtures.dye("Cy3", 525, 580)]
+  report = Report.new(Optics.new(dyes, channels), 5, 1)
+  expect report.leaks.map(leak => leak.channel) == [0, 2, 2]
+  expect_outlines_on_top(Picture.read(chart.svg(report)).emission, report)
+}
