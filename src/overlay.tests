@@ -221,3 +221,9 @@ test "a leak into a wide channel that's unused doesn't bury one that matters" {
   expect report.leaks.map(leak => leak.channel) == [0, 2, 2]
   expect_outlines_on_top(Picture.read(chart.svg(report)).emission, report)
 }
+
+test "in every plot, each leak's outline is on top of all the hatching" (seed: u32) {
+  report = Lab.generate(seed).report(0)
+  picture = Picture.read(chart.svg(report))
+  for plot in [picture.emission] + picture.close_ups { expect_outlines_on_top(plot, report) }
+}
