@@ -75,16 +75,17 @@ fn card(report: Report, index: Size, shown: Span, width: F64) -> Block {
   light_plot = Plot { ..plot, top_level: tallest * 1.08 }
 
   var parts: List<Html> = [plot.frame(), overlay.filter_shape(plot, channel)], key = List<Block>()
+  var leaked = List<(Leak, List<Sample>)>()
   if not report.assignment.is_used(index) { key.push(key_line("Unused", "", width)) }
   for light in lights {
     trace = light.trace.filter(sample => plot.span.has(sample.wavelength))
     color = overlay.dye_color(report.optics.dyes[light.dye])
     if light.leak is some(leak) {
-      parts.push(overlay.shade(light_plot, report, leak, trace))
+      leaked.push((leak, trace))
       key.push(
         key_line(
           "{leak.percent}% {report.dye_name(leak.dye)}",
-          drawing.hatched(swatch, color),
+          "{drawing.hatched(swatch)}{drawing.edge(swatch, color)}",
           width,
         )
       )
@@ -99,6 +100,8 @@ fn card(report: Report, index: Size, shown: Span, width: F64) -> Block {
       )
     }
   }
+
+  parts.push(overlay.shading(light_plot, report, leaked))
 
   lasers = channel.lasers.map(laser => curves.number_text(laser)).join(" + ")
   title = Block {

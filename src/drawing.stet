@@ -159,7 +159,11 @@ pub fn hatch_pattern() -> Html {
     """
 }
 
-// The outline keeps even a very thin area in sight.
-pub fn hatched(points: Str, color: Str) -> Html {
-  "<polygon class=\"hatched\" points=\"{points}\" fill=\"url(#hatch)\" stroke=\"{color}\"/>"
+pub fn hatched(points: Str) -> Html {
+  "<polygon class=\"hatched\" points=\"{points}\" fill=\"url(#hatch)\"/>"
+}
+
+// The outline of a hatched area, which keeps even a very thin one in sight.
+pub fn edge(points: Str, color: Str) -> Html {
+  "<polygon class=\"edge\" points=\"{points}\" stroke=\"{color}\"/>"
 }

@@ -75,9 +75,8 @@ pub fn emission(report: Report, span: Span) -> Block {
     names.push(Label { text: dye.name, x: plot.x(dye.emission.peak()), color: dye_color(dye) })
   }
 
-  for leak in report.leaks {
-    parts.push(shade(plot, report, leak, leaked_light(report.optics, leak, span)))
-  }
+  leaked = report.leaks.map(leak => (leak, leaked_light(report.optics, leak, span)))
+  parts.push(shading(plot, report, leaked))
 
   title = heading(
     "Emission and channels",
@@ -98,12 +97,17 @@ fn leaked_light(optics: Optics, leak: Leak, span: Span) -> List<Sample> {
   traces.scaled(trace, optics.excitation(leak.dye, leak.channel) / strongest)
 }
 
-pub fn shade(plot: Plot, report: Report, leak: Leak, trace: [Sample]) -> Html {
-  area = drawing.hatched(
-    plot.visible_area(traces.trimmed(trace)),
-    dye_color(report.optics.dyes[leak.dye]),
-  )
-  "<g class=\"leak\"><title>{report.describe_leak(leak)}</title>{area}</g>\n"
+// Hatching dims what's under it, so the outlines come after all of it.
+pub fn shading(plot: Plot, report: Report, leaked: [(Leak, List<Sample>)]) -> Html {
+  var fills = List<Html>(), edges = List<Html>()
+  for (leak, trace) in leaked {
+    points = plot.visible_area(traces.trimmed(trace))
+    title = report.describe_leak(leak)
+    fills.push("<g class=\"leak\"><title>{title}</title>{drawing.hatched(points)}</g>\n")
+    edges.push(drawing.edge(points, dye_color(report.optics.dyes[leak.dye])))
+  }
+
+  Html.join(fills + edges)
 }
 
 fn panel(title: Block, above: [Label], plot: Plot, parts: [Html], below: [Label]) -> Block {

@@ -12,7 +12,7 @@ svg { font: 13px Helvetica, Arial, sans-serif; fill: #e8ecf5 }
 polyline { fill: none; stroke-linejoin: round }
 .guess { stroke-dasharray: 2 4 }
 .dye { stroke-width: 1.8 }
-.hatched { stroke-width: 2; stroke-linejoin: round }
+.edge { fill: none; stroke-width: 2; stroke-linejoin: round; pointer-events: none }
 .laser { stroke-width: 3 }
 .filter polygon { fill: #c9d1e3; opacity: 0.1 }
 .filter polyline { stroke: #8590a8 }
