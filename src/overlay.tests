@@ -227,3 +227,63 @@ test "in every plot, each leak's outline is on top of all the hatching" (seed: u
   picture = Picture.read(chart.svg(report))
   for plot in [picture.emission] + picture.close_ups { expect_outlines_on_top(plot, report) }
 }
+
+// Checks that each close-up draws at least 99% of every light in it.
+fn expect_uncropped(lab: Lab) {
+  report = lab.report(0)
+  for column, plot in Picture.read(chart.svg(report)).close_ups {
+    var lights = List<(Size, List<Point>)>()
+    for leak in report.leaks {
+      for shade in shades(plot, report, leak) { lights.push((leak.dye, shade)) }
+    }
+
+    if report.assignment.dye_in(column) is some(own) {
+      lights.push((own, plot.shape(plot.source, "</g>\n<polygon points") else panic("it's drawn")))
+    }
+
+    for (row, shape) in lights {
+      (dye, channel) = (lab.dyes[row], lab.channels[column])
+      drawn = dye.passed(channel, plot, shape[shape.size - 1].wavelength + plot.pixel())
+        - dye.passed(channel, plot, shape[0].wavelength - plot.pixel())
+      whole = integral(dye.emission.low(), dye.emission.high(), at => dye.light(channel, at))
+      expect drawn >= 0.99 * whole
+    }
+  }
+}
+
+type PeakWidth = Int where 1 <= it <= 20
+type TailLength = Int where 30 <= it <= 250
+type Wing = Int where 0 <= it <= 100
+
+// A narrow glow at 600 nm with a faint tail on each side, and two channels that pass `wing` percent
+// of the tails. The dye gets one, and leaks into the other.
+fn lab_with_tails(width: PeakWidth, below: TailLength, above: TailLength, wing: Wing) -> Lab {
+  glow: List<(Int, Int)> = [
+    (600 - below, 1),
+    (600 - width, 1),
+    (600, 100),
+    (600 + width, 1),
+    (600 + above, 1),
+  ]
+  passed: List<(Int, Int)> = [
+    (300, wing),
+    (589, wing),
+    (590, 100),
+    (610, 100),
+    (611, wing),
+    (900, wing),
+  ]
+  dye = PlainDye {
+    name: "D",
+    absorption: PlainCurve { name: "D", kind: :absorption, points: [(480, 100), (500, 100)] },
+    emission: PlainCurve { name: "D", kind: :emission, points: glow },
+  }
+
+  filter = PlainCurve { name: "F", kind: :transmission, points: passed }
+  channels = List.filled_by(2, i => PlainChannel { name: "C{i}", lasers: [490], filters: [filter] })
+  Lab { dyes: [dye], channels }
+}
+
+test "a close-up keeps a faint tail that's long enough to count" {
+  expect_uncropped(lab_with_tails(5, 30, 250, 45))
+}
