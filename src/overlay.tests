@@ -287,3 +287,14 @@ fn lab_with_tails(width: PeakWidth, below: TailLength, above: TailLength, wing: 
 test "a close-up keeps a faint tail that's long enough to count" {
   expect_uncropped(lab_with_tails(5, 30, 250, 45))
 }
+
+test "a close-up draws nearly all of each light, whatever its shape" (
+  seed: u32,
+  width: PeakWidth,
+  below: TailLength,
+  above: TailLength,
+  wing: Wing,
+) {
+  expect_uncropped(Lab.generate(seed))
+  expect_uncropped(lab_with_tails(width, below, above, wing))
+}
