@@ -34,7 +34,7 @@
 - A dye with no channel is still in the sample. Its leaks are measured against its brightest signal,
   or the minimum signal if that's more.
 - A shade is at least 2 pixels high and wide, so a very small leak looks larger than it is. A
-  close-up may leave off a tail of light that's at most 1% of its peak.
+  close-up may leave off a light's tails, if they're at most 1% of both its peak and its area.
 - Leaks are listed largest first, with those into unused channels last.
 - The search for the least cross-talk stops after about a second's work, with a warning. As many dyes
   as possible still get a channel.

@@ -61,6 +61,7 @@ fn card(report: Report, index: Size, shown: Span, width: F64) -> Block {
   var span = overlay.band_of(channel, shown) else shown
   for light in lights {
     if traces.span_above(light.trace, 0.01) is some(lit) { span = span.joined(lit) }
+    if traces.span_without_tails(light.trace, 0.004) is some(bulk) { span = span.joined(bulk) }
   }
 
   plot = Plot {

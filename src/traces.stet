@@ -83,6 +83,22 @@ pub fn span_above(trace: [Sample], share: F64) -> Span? {
   Span { low: first.wavelength, high: last.wavelength }
 }
 
+// Returns the span that leaves off at most `share` of the trace's area at each end, or none if it
+// has no area.
+pub fn span_without_tails(trace: [Sample], share: F64) -> Span? {
+  var area = 0.0, area_up_to: List<F64> = [0.0]
+  for i in 1..trace.size {
+    (left, right) = (trace[i - 1], trace[i])
+    area += curves.to_float(right.wavelength - left.wavelength) * (left.level + right.level) / 2.0
+    area_up_to.push(area)
+  }
+
+  if area == 0.0 { return none }
+  first = area_up_to.partition_point(part => part <= area * share) - 1
+  last = area_up_to.partition_point(part => part < area * (1.0 - share))
+  Span { low: trace[first].wavelength, high: trace[last].wavelength }
+}
+
 pub fn scaled(trace: [Sample], factor: F64) -> List<Sample> {
   trace.map(sample => Sample { ..sample, level: sample.level * factor })
 }
