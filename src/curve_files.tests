@@ -142,3 +142,13 @@ test "three decimals are read as that wherever the file leaves no doubt" {
   expect parse("X", :transmission, "nm;%\n500;12.500\n510;100")
     == curve(:transmission, [(500, 0.125), (510, 1.0)])
 }
+
+fn area_of(kind: Kind, text: Str) -> F64 {
+  parsed = parse("X", kind, text)
+  curves.area_of_product([parsed], parsed.span)
+}
+
+test "a line that dips below 0 ends where it crosses, whether or not there's a sample there" {
+  crossing = each("", "610,0\n")
+  expect area_of(:transmission, "560,0.04\n{crossing}660,-0.04\n").is_near(1.0, 1e-9)
+}
