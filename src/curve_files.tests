@@ -152,3 +152,14 @@ test "a line that dips below 0 ends where it crosses, whether or not there's a s
   crossing = each("", "610,0\n")
   expect area_of(:transmission, "560,0.04\n{crossing}660,-0.04\n").is_near(1.0, 1e-9)
 }
+
+type Gap = Int where 1 <= it <= 60
+
+test "a noisy line has the same area however finely it's sampled" (gap: Gap) {
+  percents = [-4.0, -0.5, 0.0, 3.0, 60.0, 100.0, 101.0, 104.0]
+  (from, to) = (percents[each(0..percents.size)], percents[each(0..percents.size)])
+  rows = List.filled_by(gap + 1, i => "{500 + i},{from + (to - from) * F64(i) / F64(gap)}\n")
+  coarse = area_of(:transmission, "nm,%\n{rows[0]}{rows[gap]}")
+  fine = area_of(:transmission, "nm,%\n{rows.join("")}")
+  expect (coarse - fine).abs() < 1e-9
+}
