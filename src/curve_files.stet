@@ -46,10 +46,34 @@ pub fn parse(name: Str, kind: Kind, text: Str) -> Curve {
       fail reading.row.mistake("a filter can't pass more than {full_scale}{advice}")
     }
 
-    Sample { wavelength: reading.wavelength, level: level.clamp(0.0, 1.0) }
+    Sample { wavelength: reading.wavelength, level }
   })
 
-  Curve.new(name, kind, samples)
+  Curve.new(name, kind, without_noise(samples))
+}
+
+// Cuts the line through the samples off at 0 and at 1. It gets a sample on each side of where it
+// crosses one of those, since moving only its ends would tilt it.
+fn without_noise(samples: [Sample]) -> List<Sample> {
+  var points = copy samples
+  for i in 1..samples.size {
+    (before, after) = (samples[i - 1], samples[i])
+    for bound in [0.0, 1.0] {
+      if not (min(before.level, after.level) < bound < max(before.level, after.level)) { continue }
+      share = (bound - before.level) / (after.level - before.level)
+      steps = (after.wavelength - before.wavelength).units
+      below = before.wavelength
+        + Nanometers.units((share * F64(steps)).floor().to_int_clamped(0, steps - 1))
+      for wavelength in [below, below + curves.step] {
+        points.push(Sample { wavelength, level: curves.level_between(before, after, wavelength) })
+      }
+    }
+  }
+
+  // The sort is stable, so where two are at one wavelength, the one that was measured is kept.
+  points.sort_by_int(point => point.wavelength.units)
+  points.dedup_by(point => point.wavelength)
+  points.map(point => Sample { ..point, level: point.level.clamp(0.0, 1.0) })
 }
 
 // Only the rows of numbers have a say, since a header's words may have any punctuation in them.

@@ -1,4 +1,4 @@
-import ./fixtures { curve, nm }
+import ./fixtures { curve, nm, span }
 
 fn refusal(kind: Kind, text: Str) -> Text {
   _ = parse("X", kind, text) catch e { return e.message }
@@ -24,8 +24,11 @@ test "a dye's curve is scaled to its peak, and a filter's isn't" {
 }
 
 test "a little noise is cut off" {
-  expect parse("X", :transmission, "nm,%\n500,-0.3\n510,100.4\n")
-    == curve(:transmission, [(500, 0.0), (510, 1.0)])
+  parsed = parse("X", :transmission, "nm,%\n500,-0.3\n510,100.4\n")
+  expect parsed.measured == span(500, 510)
+  expect parsed.level_at(500) == 0.0 and parsed.level_at(500.029) == 0.0
+  expect parsed.level_at(505).is_near(0.5005, 1e-12)
+  expect parsed.level_at(509.961) == 1.0 and parsed.level_at(510) == 1.0
 }
 
 test "each mistake is explained, with its line" {

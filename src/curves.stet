@@ -105,7 +105,7 @@ pub fn Curve.level_at(self, point: Nanometers) -> F64 {
   level_between(@samples[next - 1], after, point)
 }
 
-fn level_between(before: Sample, after: Sample, point: Nanometers) -> F64 {
+pub fn level_between(before: Sample, after: Sample, point: Nanometers) -> F64 {
   share = to_float(point - before.wavelength) / to_float(after.wavelength - before.wavelength)
   before.level + (after.level - before.level) * share
 }
