@@ -8,6 +8,18 @@
   marked as unused, and has no say in which channels the dyes get.
 - **What is a curve worth where it wasn't measured?** Absorption and filters stay at their last
   value. Emission drops to 0, since a tail that never ended would outweigh the peak.
+- **Should a wide gap between samples get a warning?** It gets none. A glow with samples at 530 and
+  900 nm and none between is a solid straight line there, and counts as measured.
+- **Should noise be averaged out?** What's below 0 is cut off and what's above it is kept, so a
+  noisy baseline counts as light. Noise of ±4% made a leak of 6.6% into a long-pass channel.
+- **Should a filter that never passes more than 1% get a warning?** It gets none, so fractions under
+  a header such as `%T` are read as a hundred times too small, and so are the leaks through them.
+- **How much signal is it worth losing to avoid a leak?** Any amount, down to the minimum signal. A
+  dye may drop from 35% to 9% to escape a leak of 6.7%.
+- **May staff link to measurements outside the folder,** such as dyes that several microscopes
+  share? The program may only read the folder itself. Such a dye is offered, and then refused.
+- **May `-o` be a link?** It may, so someone who points it at a measurement during the second or so
+  that a run takes can get past rule 6.
 
 ## Rules that must always hold
 1. Each assigned dye has its own channel, and no channel is used twice.
@@ -41,4 +53,5 @@
 - The chart isn't saved as channels.csv, or anywhere in filters/ or dyes/. If there's a link in one
   of those two, the program can't see where it leads, so the only files that it then replaces are
   earlier charts and empty ones. Nor is it saved through a link to a file that isn't there.
-- A dye's name may be typed in any case, but only once. channels.csv has to be UTF-8.
+- A dye's name may be typed in any case, but only once. channels.csv has to be UTF-8, and no file
+  may be UTF-16.

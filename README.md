@@ -43,8 +43,8 @@ curves that the light passes, such as a dichroic mirror, a filter and the detect
 
 A curve has a wavelength in nanometers and a reading in each row, at any spacing and in any order,
 under an optional header. Commas, tabs, or semicolons with decimal commas all work. A dye's readings
-may be in any unit. A filter's are transmission from 0 to 1, or from 0 to 100 if its header has a `%`
-in it, and not optical density.
+may be in any unit, with no mark between thousands. A filter's are transmission from 0 to 1, or from
+0 to 100 if its header has a `%` in it, and not optical density.
 
 ## How it decides
 A dye's **signal** in a channel is its absorption at the channel's lasers, as a share of its peak,
@@ -56,7 +56,8 @@ As many dyes as possible get a channel. Among the ways to do that, it takes the 
 cross-talk above the limit in the channels that are used, and then the brightest.
 
 ## What's proved, and what's tested
-The proofs are about runs that finish. They don't rule out a crash.
+The proofs are about runs that finish. They don't rule out a crash, and they stop at the report: how
+it's worded, and that it's printed and drawn, are only tested.
 
 Proved:
 - **Channels.** An assignment never has a channel twice, or two channels for a dye, and a dye's
@@ -73,7 +74,8 @@ Proved:
   that range takes in all of each dye's measured glow.
 - **Leaks.** Given the signals, the report's leaks are exactly the pairs of a dye and a wrong
   channel that are above the limit. Each has the right percentage, and a line in the summary. A dye
-  that's brighter in a wrong channel than in its own is always among them.
+  that's brighter in a wrong channel than in its own is always among them. That no leak is listed
+  twice is only tested, and so is the minimum that a dye with no channel is measured against.
 - **Saving.** Saving the chart is the only change that the program makes to any file, and its path
   has first passed the check against the folder that was read. That this check recognizes a
   measurement is only tested.
@@ -84,7 +86,7 @@ Checked at run time:
 
 Only tested, mostly on generated microscopes:
 - Each leak is listed in the SVG, and shaded in the emission plot and in its own channel's close-up,
-  at the wavelengths that leak and with the right area.
+  at the wavelengths that leak and with the right area. No hatching covers its outline.
 - Exactly the curves that fall short have a warning printed and charted, and their lines are dotted
   where they weren't measured. A dye that's left out is named, with the reason.
 - The signals, against calculus, a plain model and a separate calculation in Python. Files that

@@ -107,7 +107,7 @@ fn load_channels(folder: Path) -> List<Channel> {
 }
 
 fn load_curve(path: Path, name: Str, kind: Kind) -> Curve {
-  // Only a header can have more than ASCII in it, and an instrument may write that in any encoding.
+  // Only a header can have more than ASCII in it, and an instrument may not write that as UTF-8.
   text = io.read(path).utf8_lossy()
   curve_files.parse(name, kind, text) catch e { fail in_file(path, e) }
 }
