@@ -166,3 +166,12 @@ test "a noisy line has the same area however finely it's sampled" (gap: Gap) {
   fine = area_of(:transmission, "nm,%\n{rows.join("")}")
   expect (coarse - fine).abs() < 1e-9
 }
+
+test "blanks that line up the columns aren't taken for the separator" {
+  (separator, mark) = each((",", "."), (";", ","), (";", "."))
+  (before, after) = (each("", " ", "\t"), each("", " ", "\t", "\t\t", " \t"))
+  between = "{before}{separator}{after}"
+  header = each("", "nm{separator}T\n", "nm{between}T\n")
+  expect parse("X", :transmission, "{header}500{between}0{mark}25\n510{mark}0{between}1\n")
+    == curve(:transmission, [(500, 0.25), (510, 1.0)])
+}
