@@ -76,10 +76,16 @@ fn without_noise(samples: [Sample]) -> List<Sample> {
   points.map(point => Sample { ..point, level: point.level.clamp(0.0, 1.0) })
 }
 
+const blanks = ascii_set(" \t")
+
 // Only the rows of numbers have a say, since a header's words may have any punctuation in them.
 fn separator_of(text: Str) -> csv.Separator {
   lines = text.trim_prefix("\u{feff}").lines()
-  csv.guess_separator(lines.filter(line => begins_like_number(line.trim_prefix("\""))).join("\n"))
+  numbers = lines.filter(line => begins_like_number(line.trim_prefix("\""))).join("\n")
+
+  // Tabs beside a semicolon or a comma only line up the columns.
+  unpadded = numbers.split(';').map(part => part.trim_chars(blanks)).join(";")
+  csv.guess_separator(unpadded.split(',').map(part => part.trim_chars(blanks)).join(","))
 }
 
 // A first row with a mistyped wavelength, such as 4O0, isn't a header.
