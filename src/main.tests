@@ -16,12 +16,34 @@ const lab: List<(Text, Text)> = [
   ("lab/dyes/Cy3/emission.csv", "300,0\n530,0\n580,7\n630,0\n900,0\n"),
 ]
 
-fn in_lab(scene: fn()) {
+// Every laser is on for every channel, so a dye's tail shows in the next channel up.
+const all_lasers_lab: List<(Text, Text)> = [
+  (
+    "lab/channels.csv",
+    "channel,lasers,filters\nBlue,405 + 488,blue\nGreen,405 + 488,green\nRed,405 + 488,red\n",
+  ),
+  ("lab/filters/blue.csv", "nm,T\n400,0\n429,0\n430,0.9\n480,0.9\n481,0\n900,0\n"),
+  ("lab/filters/green.csv", "nm,T\n400,0\n499,0\n500,0.9\n550,0.9\n551,0\n900,0\n"),
+  ("lab/filters/red.csv", "nm,T\n400,0\n569,0\n570,0.9\n620,0.9\n621,0\n900,0\n"),
+  ("lab/dyes/DAPI/absorption.csv", "nm,value\n400,100\n405,100\n440,0\n900,0\n"),
+  ("lab/dyes/DAPI/emission.csv", "nm,value\n400,0\n420,0\n460,100\n500,50\n540,20\n570,0\n900,0\n"),
+  ("lab/dyes/AF488/absorption.csv", "nm,value\n400,0\n440,0\n488,100\n520,0\n900,0\n"),
+  (
+    "lab/dyes/AF488/emission.csv",
+    "nm,value\n400,0\n490,0\n520,100\n550,40\n590,10\n630,0\n900,0\n",
+  ),
+  ("lab/dyes/EGFP/absorption.csv", "nm,value\n400,0\n440,0\n488,100\n520,0\n900,0\n"),
+  ("lab/dyes/EGFP/emission.csv", "nm,value\n400,0\n490,0\n510,100\n540,40\n580,10\n620,0\n900,0\n"),
+]
+
+fn with_files(files: [(Text, Text)], scene: fn()) {
   scenarios.run(main, autostart: false, () => {
-    for (path, text) in lab { write_file(path, text) }
+    for (path, text) in files { write_file(path, text) }
     scene()
   })
 }
+
+fn in_lab(scene: fn()) { with_files(lab, scene) }
 
 fn refused(message: Str) -> CommandResult {
   CommandResult { exit_code: 2, stderr: "spectra: {message}\n" }
@@ -53,6 +75,22 @@ test "a dye that's left out is named, with the reason and its leaks" with scenar
         Cy3 leaks 100.0% into Green, the channel of GFP.
 
       """
+  })
+}
+
+test "a dye isn't sent to a channel that barely sees it, to escape a leak" with scenarios {
+  with_files(all_lasers_lab, () => {
+    summary = run_command("lab DAPI AF488").stderr
+    expect summary.contains("AF488 goes in Green, with a signal of 65.0%.")
+    expect summary.contains("DAPI leaks 43.6% into Green, the channel of AF488.")
+  })
+}
+
+test "the second of two green dyes is left out, and not put in Red" with scenarios {
+  with_files(all_lasers_lab, () => {
+    summary = run_command("lab AF488 EGFP").stderr
+    expect summary.contains("EGFP goes in Green")
+    expect summary.contains("AF488 has no channel: each one that sees it well enough is taken.")
   })
 }
 
