@@ -11,20 +11,24 @@ pub data Plan { assignment: Assignment, is_best: Bool }
 // with dozens of channels to use this up.
 const default_steps = 100_000_000
 
-// This works out the percentage for itself, and doesn't ask `is_usable` as the search does.
-spec fn reaches_minimum(signals: Signals, dye: Int, own: Size?) -> Bool {
+// This works out the percentages for itself, and doesn't ask `is_usable` as the search does. Each
+// signal has been rounded, by at most half a unit, and that isn't held against a channel.
+spec fn is_suitable(signals: Signals, dye: Int, own: Size?) -> Bool {
   channel = own else return true
   0 <= dye < signals.by_dye.size
     and channel < signals.channel_count
     and signals.by_dye[dye][channel] * 1000 >= signals.min_signal.units * full_signal
+    and every other in signals.by_dye[dye] {
+      (2 * signals.by_dye[dye][channel] + 1) * 1000 >= 500 * (2 * other - 1)
+    }
 }
 
 // Whether it's an assignment of these dyes to these channels, and each dye's channel gets at least
-// the minimum signal from it.
+// the minimum signal from it, and half of what any other channel gets.
 pub spec fn is_allowed(assignment: Assignment, signals: Signals) -> Bool {
   assignment.channel_of.size == signals.by_dye.size
     and assignment.channel_count == signals.channel_count
-    and every dye, own in assignment.channel_of { reaches_minimum(signals, dye, own) }
+    and every dye, own in assignment.channel_of { is_suitable(signals, dye, own) }
 }
 
 // Chooses by three things, in this order: the most dyes with a channel, the least cross-talk above
@@ -143,7 +147,7 @@ fn Search.explore(edit self, dye: Size, so_far: Cost, spare: Int) {
 // Returns what can be done with a dye once the first `decided` dyes are decided, cheapest first.
 fn Search.choices(edit self, dye: Size, decided: Size, spare: Int) -> List<Choice> {
   claim if succeeds {
-    every choice in result { reaches_minimum(@signals, dye, choice.own) }
+    every choice in result { is_suitable(@signals, dye, choice.own) }
   }
 
   @steps_left -= (decided + 1) * (@signals.channel_count + 1)

@@ -65,7 +65,8 @@ fn all_assignments(dyes: Int, channels: Int) -> List<List<Size?>> {
 }
 
 // The dyes left out, the tenths of a percent above the limit, and the product of the signals.
-// Returns none if a dye has a channel that sees less of it than the minimum.
+// Returns none if a dye has a channel that sees less of it than the minimum, or than half of its
+// brightest signal.
 fn plain_score(
   rows: [List<Int>],
   channel_of: [Size?],
@@ -76,7 +77,7 @@ fn plain_score(
   for dye, row in rows {
     var whole = max(row.max() else 0, minimum)
     if channel_of[dye] is some(own) {
-      if row[own] < minimum { return none }
+      if row[own] < minimum or row.any(signal => row[own] * 2 < signal) { return none }
       whole = row[own]
       product *= whole
     } else {
