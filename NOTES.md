@@ -14,8 +14,6 @@
   noisy baseline counts as light. Noise of ±4% made a leak of 6.6% into a long-pass channel.
 - **Should a filter that never passes more than 1% get a warning?** It gets none, so fractions under
   a header such as `%T` are read as a hundred times too small, and so are the leaks through them.
-- **How much signal is it worth losing to avoid a leak?** Any amount, down to the minimum signal. A
-  dye may drop from 35% to 9% to escape a leak of 6.7%.
 - **May staff link to measurements outside the folder,** such as dyes that several microscopes
   share? The program may only read the folder itself. Such a dye is offered, and then refused.
 - **May `-o` be a link?** It may, so someone who points it at a measurement during the second or so
@@ -26,9 +24,10 @@
 2. A curve is never extended beyond its measured wavelengths without a warning.
 3. Every leak above the chosen limit is both shaded and listed.
 4. What a detector is said to see depends on the curves' shapes, and not on how they were sampled.
-5. No dye is left without a channel if there's a way to give them all one, and a dye that is left
-   out is named, with its leaks.
+5. No dye is left without a channel if there's a way to give every dye one that suits it, and a dye
+   that is left out is named, with its leaks.
 6. The chart is never saved over the staff's measurements.
+7. An assigned dye's channel always gets at least the chosen share of its brightest signal.
 
 ## Other rules that a user would notice
 - Between two samples, a curve is a straight line, however far apart they are.
@@ -43,6 +42,8 @@
 - A curve's first row is its header unless it begins like a number.
 - Wavelengths are rounded to 0.001 nm. Cross-talk is rounded up to 0.1%, so a leak is listed exactly
   if the number that's shown is above the limit.
+- Signals are rounded to a hundred-millionth. A channel that only that rounding could have put below
+  the minimum share still suits the dye, so exactly half is always enough.
 - A dye with no channel is still in the sample. Its leaks are measured against its brightest signal,
   or the minimum signal if that's more.
 - A shade is at least 2 pixels high and wide, so a very small leak looks larger than it is. A

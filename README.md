@@ -22,6 +22,8 @@ It prints a summary to standard error, and without `-o` it prints the chart to s
 
 - `--limit 2.5` is the percentage of cross-talk above which it's a leak. It's 5 by default.
 - `--min-signal 10` is the least signal that a dye's own channel may have. It's 1 by default.
+- `--min-share 30` is the least percentage of a dye's brightest signal that its own channel may
+  have, from 0 to 100 with at most one decimal. It's 50 by default.
 - With no dyes named, as in `./spectra example`, it says which there are.
 - It exits with 0 if it made a chart, whatever leaks, with 2 for bad input, and with 3 if it couldn't
   write the chart.
@@ -52,8 +54,10 @@ times the share of its emission that passes the filters. Its **cross-talk** is i
 channel as a percentage of that in its own. Neither knows how bright a dye or a laser really is, so
 a strong stain can swamp a weak one with less cross-talk than the limit.
 
-As many dyes as possible get a channel. Among the ways to do that, it takes the one with the least
-cross-talk above the limit in the channels that are used, and then the brightest.
+A channel **suits** a dye if it gets the minimum signal, and at least the minimum share of the dye's
+brightest signal in any channel, used or not. As many dyes as possible get a channel that suits
+them. Among the ways to do that, it takes the one with the least cross-talk above the limit in the
+channels that are used, and then the brightest.
 
 ## What's proved, and what's tested
 The proofs are about runs that finish. They don't rule out a crash, and they stop at the report: how
@@ -61,14 +65,16 @@ it's worded, and that it's printed and drawn, are only tested.
 
 Proved:
 - **Channels.** An assignment never has a channel twice, or two channels for a dye, and a dye's
-  channel gets at least the minimum signal from it. That any dye gets a channel is only tested.
+  channel gets at least the minimum signal from it. It also gets the minimum share of the dye's
+  brightest signal, to within the hundred-millionth that signals are rounded to. That any dye gets a
+  channel is only tested.
 - **Warnings.** Once the files are read, every dye, laser and filter is kept, and each curve keeps
   its samples and the range that was measured. No curve is read beyond that range unless it has been
   extended, and the report and its summary have a warning for each curve that was. What the warning
   says is only tested.
 - **Signals.** The report has a signal for each dye and channel that was read, in that pair's place,
-  and uses the limit and the minimum signal on the command line. The arithmetic that gives a signal
-  is only tested.
+  and uses the limit, the minimum signal and the minimum share on the command line. The arithmetic
+  that gives a signal is only tested.
 - **Sampling.** A curve's samples stay in order when it's extended, and it's read at a sample or
   between the two on either side. The steps of an integral include every sample in its range, and
   that range takes in all of each dye's measured glow.
@@ -92,6 +98,7 @@ Only tested, mostly on generated microscopes:
 - The signals, against calculus, a plain model and a separate calculation in Python. Files that
   sample the same shapes differently give the same signals, to within a hundred-millionth.
 - The assignment is the best one, against trying them all for up to five dyes and five channels,
-  with several minimum signals. As many dyes as possible get a channel, for up to 14 of each.
+  with several minimum signals and shares. As many dyes as possible get a channel that suits them,
+  for up to 14 of each.
 - Reading the files, and never saving the chart over one of them, even through a link or `..`. A
   link that someone changes while the program runs isn't noticed.

@@ -2,10 +2,10 @@ import ./fixtures { band, channel, curve, dye }
 import ./leaks { Limit }
 import ./optics { Channel, Dye, Optics }
 import ./pictures
-import ./signals { MinSignal }
+import ./signals { MinShare, MinSignal }
 
 fn chart_of(dyes: [Dye], channels: [Channel]) -> Text {
-  svg(Report.new(Optics.new(dyes, channels), 5, 1))
+  svg(Report.new(Optics.new(dyes, channels), 5, 1, 50))
 }
 
 test "the chart names each dye, laser and channel, and gives a dye the color of its glow" {
@@ -57,7 +57,7 @@ fn area_within(corners: [(F64, F64)]) -> F64 {
 
 test "in a close-up, a leak's area is to the own dye's as the leak is to 100%" {
   channels = [channel("Green", [490], [band(470, 560)]), channel("Red", [550], [band(580, 700)])]
-  report = Report.new(Optics.new([dye("GFP", 490, 520), dye("Cy3", 525, 580)], channels), 5, 1)
+  report = Report.new(Optics.new([dye("GFP", 490, 520), dye("Cy3", 525, 580)], channels), 5, 1, 50)
   [leak] = report.leaks else panic("only Cy3 leaks")
   picture = svg(report)
   [_, shade] = shades(picture, report.describe_leak(leak)) else panic("it's shaded twice")
@@ -86,8 +86,9 @@ fn Setup.optics(self) -> Optics {
 test "every leak is shaded, listed and marked in the table, and nothing else is" (
   setup: Setup,
   limit: Limit,
+  min_share: MinShare,
 ) {
-  report = Report.new(setup.optics(), limit, 1)
+  report = Report.new(setup.optics(), limit, 1, min_share)
   picture = svg(report)
   expect picture.count(`class="leak"`) == 2 * report.leaks.size
   expect picture.count(`class="listed"`) == report.leaks.size
@@ -107,8 +108,9 @@ test "every leak is shaded, listed and marked in the table, and nothing else is"
 test "the chart names each dye that's left out, with the true reason" (
   setup: Setup,
   min_signal: MinSignal,
+  min_share: MinShare,
 ) {
-  report = Report.new(setup.optics(), 5, min_signal)
+  report = Report.new(setup.optics(), 5, min_signal, min_share)
   minimum = min_signal.text().without_trailing_zeros()
   var sentences = List<Text>()
   for dye, row in report.signals.by_dye {
@@ -116,11 +118,16 @@ test "the chart names each dye that's left out, with the true reason" (
     seeing = List
       .filled_by(row.size, channel => Size(channel))
       .filter(channel => row[channel] >= min_signal.units * 100_000)
+      .filter(
+        channel => row.all(
+          other => (2 * row[channel] + 1) * 1000 >= min_share.units * (2 * other - 1)
+        )
+      )
     expect seeing.all(channel => report.assignment.channel_of.has(channel))
     reason = if seeing.is_empty() {
       "none gets a signal of {minimum}% from it"
     } else {
-      "each one that sees it is taken"
+      "each one that sees it well enough is taken"
     }
 
     sentences.push("Dye {dye} has no channel: {reason}.")

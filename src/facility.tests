@@ -9,7 +9,7 @@ with Fs, Disk, FileInfo, FileControl = FakeDisk.new()
 
 fn report_on(lab: Lab, csv: fn(PlainCurve) -> Text) -> Report {
   for path, text in lab.files(csv) { Fs.files[path] = copy text.bytes }
-  Report.new(load("lab", lab.dyes.map(dye => dye.name)), 5, 1)
+  Report.new(load("lab", lab.dyes.map(dye => dye.name)), 5, 1, 50)
 }
 
 test "each signal is what a plain calculation gets from the files" (seed: u32) {

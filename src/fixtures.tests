@@ -1,7 +1,7 @@
 // Helpers that the tests share.
 import ./curves { Curve, Kind, Nanometers, Sample, Span }
 import ./optics { Channel, Dye }
-import ./signals { MinSignal, Signal, Signals }
+import ./signals { MinShare, MinSignal, Signal, Signals }
 
 pub fn nm(whole: Int) -> Nanometers { Nanometers.units(whole * 1000) }
 
@@ -31,7 +31,12 @@ pub fn channel(name: Str, lasers: [Int], filters: [Curve]) -> Channel {
 }
 
 // Has a row for each dye, and a column for each channel.
-pub fn in_percent(rows: [List<Int>], minimum: Int = 1) -> Signals {
+pub fn in_percent(rows: [List<Int>], minimum: Int = 1, share: Int = 0) -> Signals {
   by_dye = rows.map(row => row.map(percent => Signal(percent * 1_000_000)))
-  Signals { by_dye, channel_count: rows[0].size, min_signal: MinSignal.units(minimum * 10) }
+  Signals {
+    by_dye,
+    channel_count: rows[0].size,
+    min_signal: MinSignal.units(minimum * 10),
+    min_share: MinShare.units(share * 10),
+  }
 }

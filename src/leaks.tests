@@ -21,7 +21,7 @@ test "a dye with no channel leaks into every channel that sees it" {
 }
 
 test "a trace of a dye that nothing sees isn't a large leak" {
-  faint = Signals { by_dye: [[10_000, 0]], channel_count: 2, min_signal: 1 }
+  faint = Signals { by_dye: [[10_000, 0]], channel_count: 2, min_signal: 1, min_share: 50 }
   expect find(faint, Assignment.empty(1, 2), 0) == [Leak { dye: 0, channel: 0, percent: 1 }]
 }
 

@@ -9,7 +9,7 @@ import ./facility
 import ./leaks { Limit }
 import ./reports { Report }
 import ./sheets { Mistake }
-import ./signals { MinSignal }
+import ./signals { MinShare, MinSignal }
 
 // Assigns fluorescent dyes to a microscope's channels, and charts their spectra and leaks as SVG.
 data Options {
@@ -18,6 +18,7 @@ data Options {
   out: cli.File?,             // where to save the chart, in place of printing it
   limit: Limit = 5,           // the percentage of cross-talk above which it's a leak
   min_signal: MinSignal = 1,  // the percentage of a dye's light that its channel has to see
+  min_share: MinShare = 50,   // the percentage of a dye's brightest signal that its channel needs
 }
 
 Options is cli.Cli {
@@ -25,7 +26,8 @@ Options is cli.Cli {
   dyes as "DYE",
   out as "-o --out",
   limit as "--limit PERCENT",
-  min_signal as "--min-signal PERCENT"
+  min_signal as "--min-signal PERCENT",
+  min_share as "--min-share PERCENT"
 }
 
 // Saving the chart is the only change to any file, and its path has been checked against the folder
@@ -42,10 +44,11 @@ claim before io.save_or_print(out, _) {
 }
 
 // The report is on what was read, with the limits on the command line.
-claim before Report.new(optics, limit, min_signal) {
+claim before Report.new(optics, limit, min_signal, min_share) {
   any cli.read<Options>(_, _, _, _, _) returned options {
     limit == options.limit
       and min_signal == options.min_signal
+      and min_share == options.min_share
       and any facility.load(_, dyes) returned loaded {
         dyes == options.dyes and identical(loaded, optics)
       }
@@ -77,7 +80,7 @@ fn main() -> u8 {
     }
   }
 
-  report = Report.new(optics, options.limit, options.min_signal)
+  report = Report.new(optics, options.limit, options.min_signal, options.min_share)
   for line in report.lines() { io.print_error(line) }
   io.save_or_print(out, add => add(chart.svg(report))) catch e { return not_written(e) }
 

@@ -69,7 +69,7 @@ test "a dye that's left out is named, with the reason and its leaks" with scenar
       .contains("Cy3 has no channel: none gets a signal of 50.1% from it.")
     write_file("lab/channels.csv", "channel,lasers,filters\nGreen,490,green\n")
     expect run_command("lab Cy3 GFP").stderr == """
-      Cy3 has no channel: each one that sees it is taken.
+      Cy3 has no channel: each one that sees it well enough is taken.
       GFP goes in Green, with a signal of 98.0%.
       1 leak above 5%:
         Cy3 leaks 100.0% into Green, the channel of GFP.
@@ -94,8 +94,48 @@ test "the second of two green dyes is left out, and not put in Red" with scenari
   })
 }
 
+test "with a share of 0, any channel that gets the minimum signal will do" with scenarios {
+  with_files(all_lasers_lab, () => {
+    expect run_command("lab DAPI AF488 --min-share 0").stderr
+      .contains("AF488 goes in Red, with a signal of 10.3%.")
+  })
+}
+
+// One is all that sees A, and Two gets exactly half as much of B as One does.
+fn half_share_lab(passed: Str) -> List<(Text, Text)> {
+  glow = "nm,value\n400,0\n580,0\n600,100\n620,0\n900,0\n"
+  [
+    ("lab/channels.csv", "channel,lasers,filters\nOne,488,one\nTwo,561,two\n"),
+    ("lab/filters/one.csv", "nm,T\n400,{passed}\n900,{passed}\n"),
+    ("lab/filters/two.csv", "nm,T\n400,{passed}\n900,{passed}\n"),
+    ("lab/dyes/A/absorption.csv", "nm,value\n450,0\n488,100\n520,0\n561,0\n"),
+    ("lab/dyes/A/emission.csv", glow),
+    ("lab/dyes/B/absorption.csv", "nm,value\n450,100\n488,80\n520,60\n561,40\n"),
+    ("lab/dyes/B/emission.csv", glow),
+  ]
+}
+
+test "exactly half of the brightest signal is enough, unless more is asked for" with scenarios {
+  // The second filter makes the signals 2/3 and 1/3, which are rounded away from each other.
+  (passed, signal) = each(("0.8", "32.0"), ("0.833333333333", "33.3"))
+  with_files(half_share_lab(passed), () => {
+    expect run_command("lab A B").stderr.contains("B goes in Two, with a signal of {signal}%.")
+    expect run_command("lab A B --min-share 50.1").stderr
+      .contains("B has no channel: each one that sees it well enough is taken.")
+  })
+}
+
 test "a limit that's out of range is refused" with scenarios {
-  option = each("--limit -1", "--limit 101", "--limit x", "--min-signal 0")
+  option = each(
+    "--limit -1",
+    "--limit 101",
+    "--limit x",
+    "--min-signal 0",
+    "--min-share -0.1",
+    "--min-share 100.1",
+    "--min-share 50.05",
+    "--min-share half",
+  )
   in_lab(() => { expect run_command("lab GFP {option}").exit_code == 2 })
 }
 

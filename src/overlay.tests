@@ -21,7 +21,7 @@ fn Lab.report(self, limit: Limit) -> Report {
     fixtures.channel(channel.name, channel.lasers, channel.filters.map(filter => filter.curve()))
   })
 
-  Report.new(Optics.new(dyes, channels), limit, 1)
+  Report.new(Optics.new(dyes, channels), limit, 1, 0)
 }
 
 // The hatched shapes in the plot that are titled as this leak.
@@ -184,7 +184,7 @@ test "a leak that's too faint or too narrow to draw to scale still has a shade, 
     fixtures.channel("Green", [490], [fixtures.band(500, 550)]),
     fixtures.channel("Red", [490], [curve_files.parse("X", :transmission, filter)]),
   ]
-  report = Report.new(Optics.new([cut_off], channels), 0, 1)
+  report = Report.new(Optics.new([cut_off], channels), 0, 1, 0)
   [leak] = report.leaks else panic("GFP leaks into Red")
   picture = Picture.read(chart.svg(report))
   for plot in [picture.emission, picture.close_ups[1]] {
@@ -217,7 +217,7 @@ test "a leak into a wide channel that's unused doesn't bury one that matters" {
     fixtures.channel("Wide", [490, 550], [fixtures.band(450, 700)]),
   ]
   dyes = [fixtures.dye("GFP", 490, 520), fixtures.dye("Cy3", 525, 580)]
-  report = Report.new(Optics.new(dyes, channels), 5, 1)
+  report = Report.new(Optics.new(dyes, channels), 5, 1, 0)
   expect report.leaks.map(leak => leak.channel) == [0, 2, 2]
   expect_outlines_on_top(Picture.read(chart.svg(report)).emission, report)
 }

@@ -11,7 +11,7 @@ pub data Plan { assignment: Assignment, is_best: Bool }
 // with dozens of channels to use this up.
 const default_steps = 100_000_000
 
-// This works out the percentages for itself, and doesn't ask `is_usable` as the search does. Each
+// This works out the percentages for itself, and doesn't ask `needed` as the search does. Each
 // signal has been rounded, by at most half a unit, and that isn't held against a channel.
 spec fn is_suitable(signals: Signals, dye: Int, own: Size?) -> Bool {
   channel = own else return true
@@ -19,20 +19,20 @@ spec fn is_suitable(signals: Signals, dye: Int, own: Size?) -> Bool {
     and channel < signals.channel_count
     and signals.by_dye[dye][channel] * 1000 >= signals.min_signal.units * full_signal
     and every other in signals.by_dye[dye] {
-      (2 * signals.by_dye[dye][channel] + 1) * 1000 >= 500 * (2 * other - 1)
+      (2 * signals.by_dye[dye][channel] + 1) * 1000 >= signals.min_share.units * (2 * other - 1)
     }
 }
 
 // Whether it's an assignment of these dyes to these channels, and each dye's channel gets at least
-// the minimum signal from it, and half of what any other channel gets.
+// the minimum signal from it, and the minimum share of what any other channel gets.
 pub spec fn is_allowed(assignment: Assignment, signals: Signals) -> Bool {
   assignment.channel_of.size == signals.by_dye.size
     and assignment.channel_count == signals.channel_count
     and every dye, own in assignment.channel_of { is_suitable(signals, dye, own) }
 }
 
-// Chooses by three things, in this order: the most dyes with a channel, the least cross-talk above
-// the limit in the channels that are used, and the brightest signals.
+// Chooses by three things, in this order: the most dyes with a channel that suits them, the least
+// cross-talk above the limit in the channels that are used, and the brightest signals.
 pub fn plan(signals: Signals, limit: Limit, steps: Int = default_steps) -> Plan {
   claim is_allowed(result.assignment, signals)
 
@@ -66,17 +66,16 @@ fn brightest(signals: Signals) -> Assignment {
 
   var costs = List<u32>()
   for dye, row in signals.by_dye {
-    for channel, signal in row {
-      // The solver pairs up all it can, so an unusable pair has to outweigh any sum of the others.
-      costs.push(
-        if signals.is_usable(dye, channel) { u32(dimness(signal)) } else { u32.max_value() }
-      )
+    needed = signals.needed(dye)
+    for signal in row {
+      // The solver pairs up all it can, so an unsuited pair has to outweigh any sum of the others.
+      costs.push(if signal >= needed { u32(dimness(signal)) } else { u32.max_value() })
     }
   }
 
   var assignment = Assignment.empty(signals.dye_count(), signals.channel_count)
   for dye, pick in graph.min_cost_assignment(signals.dye_count(), signals.channel_count, costs) {
-    if pick is some(channel) and signals.is_usable(dye, channel) {
+    if pick is some(channel) and signals.by_dye[dye][channel] >= signals.needed(dye) {
       // allow(slow-guard): the library does not claim that its picks differ, so this checks it.
       assignment.set(dye, Int(channel))
     }
@@ -153,9 +152,10 @@ fn Search.choices(edit self, dye: Size, decided: Size, spare: Int) -> List<Choic
   @steps_left -= (decided + 1) * (@signals.channel_count + 1)
   if @steps_left < 0 { fail OutOfSteps {} }
 
+  needed = @signals.needed(dye)
   var choices = List<Choice>()
-  for channel in 0..@signals.channel_count {
-    if @signals.is_usable(dye, channel) and not @current.is_used(channel) {
+  for channel, signal in @signals.by_dye[dye] {
+    if signal >= needed and not @current.is_used(channel) {
       choices.push(Choice { own: channel, cost: @added_cost(dye, channel, decided) })
     }
   }

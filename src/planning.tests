@@ -1,9 +1,9 @@
 import random
 import ./fixtures { in_percent }
-import ./signals { MinSignal }
+import ./signals { MinShare, MinSignal }
 
-fn channels_for(rows: [List<Int>], limit: Limit = 5) -> List<Size?> {
-  plan(in_percent(rows), limit).assignment.channel_of
+fn channels_for(rows: [List<Int>], limit: Limit = 5, share: Int = 0) -> List<Size?> {
+  plan(in_percent(rows, 1, share), limit).assignment.channel_of
 }
 
 test "each dye gets the channel that sees it best" {
@@ -15,8 +15,10 @@ test "of two dyes that want one channel, the one that loses least moves" {
   expect channels_for([[6, 5], [80, 40]]) == [1, 0]
 }
 
-test "a dye takes a poor channel sooner than leave another without one" {
+test "a dye takes a poor channel sooner than leave another without one, but only if it suits" {
   expect channels_for([[90, 1], [2, 0]]) == [1, 0]
+  expect channels_for([[90, 45], [2, 0]], share: 50) == [1, 0]
+  expect channels_for([[90, 44], [2, 0]], share: 50) == [0, none]
 }
 
 test "a dye is left out if it has no usable channel, or if they've run out" {
@@ -27,8 +29,34 @@ test "a dye is left out if it has no usable channel, or if they've run out" {
 test "a channel is usable at exactly the minimum signal, and not just below it" {
   (min_signal, least) =
     each((MinSignal(0.1), 100_000), (MinSignal(2.5), 2_500_000), (MinSignal(100), 100_000_000))
-  estimates = Signals { by_dye: [[least, 0], [0, least - 1]], channel_count: 2, min_signal }
+  estimates = Signals {
+    by_dye: [[least, 0], [0, least - 1]],
+    channel_count: 2,
+    min_signal,
+    min_share: 50,
+  }
+
   expect plan(estimates, 5).assignment.channel_of == [0, none]
+}
+
+// Whether a dye moves to a dimmer channel, to make room for one that only its brightest sees.
+fn moves(brightest: Signal, dimmer: Signal, min_share: MinShare) -> Bool {
+  by_dye: List<List<Signal>> = [[brightest, dimmer], [full_signal, 0]]
+  plan(Signals { by_dye, channel_count: 2, min_signal: 0.1, min_share }, 5).assignment.channel_of
+    == [1, 0]
+}
+
+test "a channel suits at exactly the minimum share, however the signals were rounded" (
+  fraction: u16,
+  min_share: MinShare,
+) {
+  if min_share == 0 { return }
+  brightest = F64(full_signal) + F64(fraction) / 7.0
+  dimmer = brightest * F64(min_share.units) / 1000.0
+  [some(high), some(low)] =
+    [brightest, dimmer].map(signal => signal.round().to_int()) else panic("they're small")
+  expect moves(high, low, min_share)
+  expect not moves(high, low - 3, min_share)
 }
 
 test "dyes that can't be told apart still get different channels" {
@@ -65,19 +93,20 @@ fn all_assignments(dyes: Int, channels: Int) -> List<List<Size?>> {
 }
 
 // The dyes left out, the tenths of a percent above the limit, and the product of the signals.
-// Returns none if a dye has a channel that sees less of it than the minimum, or than half of its
-// brightest signal.
+// Returns none if a dye has a channel that sees less of it than the minimum, or than `share`
+// percent of its brightest signal.
 fn plain_score(
   rows: [List<Int>],
   channel_of: [Size?],
   limit: Int,
   minimum: Int,
+  share: Int,
 ) -> (Int, Int, Int)? {
   var left_out = 0, excess = 0, product = 1
   for dye, row in rows {
     var whole = max(row.max() else 0, minimum)
     if channel_of[dye] is some(own) {
-      if row[own] < minimum or row.any(signal => row[own] * 2 < signal) { return none }
+      if row[own] < minimum or row.any(signal => row[own] * 100 < share * signal) { return none }
       whole = row[own]
       product *= whole
     } else {
@@ -104,21 +133,24 @@ test "no assignment beats the one that's chosen" (
   cells: [Strength; 25],
   limit: WholePercent,
   minimum_at: Strength,
+  share_at: Strength,
 ) {
   percents = [0, 0, 1, 2, 5, 20, 45, 90]
 
-  // Some minimums are exactly a signal, and some lie between two.
+  // Some minimums are exactly a signal, and some lie between two. So do the shares.
   minimum = [1, 1, 2, 3, 5, 20, 21, 90][minimum_at]
+  share = [0, 0, 5, 25, 50, 50, 51, 100][share_at]
   rows = List.filled_by(
     dyes,
     dye => List.filled_by(channels, channel => percents[cells[dye * 5 + channel]]),
   )
-  chosen = plan(in_percent(rows, minimum), Limit.units(limit * 10))
+  chosen = plan(in_percent(rows, minimum, share), Limit.units(limit * 10))
   expect chosen.is_best
-  (left_out, excess, product) = plain_score(rows, chosen.assignment.channel_of, limit, minimum)
-    else panic("a dye was given a channel that sees too little of it")
+  (left_out, excess, product) = plain_score(
+    rows, chosen.assignment.channel_of, limit, minimum, share,
+  ) else panic("a dye was given a channel that sees too little of it")
   for other in all_assignments(dyes, channels) {
-    score = plain_score(rows, other, limit, minimum) else continue
+    score = plain_score(rows, other, limit, minimum, share) else continue
     expect (left_out, excess) <= (score.0, score.1)
 
     // Each signal's brightness is rounded to 0.1%.
@@ -145,9 +177,17 @@ test "in a larger sample, as many dyes as possible get a channel, wherever the s
   seed: u32,
 ) {
   var rng = random.new(seed)
-  (dyes, channels, minimum) = (1 + rng.below(14), 1 + rng.below(14), 80 + rng.below(16))
+  (dyes, channels) = (1 + rng.below(14), 1 + rng.below(14))
+
+  // Either the minimum or the share makes suitable channels scarce, or both do.
+  (high, also_high) = (80 + rng.below(16), 80 + rng.below(21))
+  (minimum, share) = each((high, 0), (1, also_high), (high, also_high))
   rows = List.filled_by(dyes, _ => List.filled_by(channels, _ => Int(rng.below(101))))
-  sees = rows.map(row => row.map(percent => percent >= minimum))
+  sees = rows.map(
+    row => row.map(
+      percent => percent >= minimum and row.all(other => percent * 100 >= share * other)
+    )
+  )
   var holders = List.filled<Int?>(channels, none), left_out = 0
   for dye in 0..dyes {
     var tried = Set<Int>()
@@ -155,6 +195,6 @@ test "in a larger sample, as many dyes as possible get a channel, wherever the s
   }
 
   for steps in [0, 3000, 100_000] {
-    expect plan(in_percent(rows, minimum), 5, steps).assignment.left_out_count() == left_out
+    expect plan(in_percent(rows, minimum, share), 5, steps).assignment.left_out_count() == left_out
   }
 }

@@ -3,7 +3,7 @@ import ./assignments { Assignment }
 import ./leaks { Leak, Limit }
 import ./optics { Optics }
 import ./planning
-import ./signals { MinSignal, Percent, Signal, Signals }
+import ./signals { MinShare, MinSignal, Percent, Signal, Signals }
 
 pub type Report {
   pub readonly optics: Optics,
@@ -14,9 +14,15 @@ pub type Report {
   pub readonly warnings: List<Text>,
 }
 
-pub fn Report.new(take optics: Optics, limit: Limit, min_signal: MinSignal) -> Report {
+pub fn Report.new(
+  take optics: Optics,
+  limit: Limit,
+  min_signal: MinSignal,
+  min_share: MinShare,
+) -> Report {
   claim identical(result.optics, old optics)
   claim result.limit == limit and result.signals.min_signal == min_signal
+  claim result.signals.min_share == min_share
   claim result.signals.are_estimates_of(result.optics)
   claim result.assignment == planning.plan(result.signals, limit).assignment
   claim planning.is_allowed(result.assignment, result.signals)
@@ -27,7 +33,7 @@ pub fn Report.new(take optics: Optics, limit: Limit, min_signal: MinSignal) -> R
   claim result.warnings.size - result.optics.warnings().size
     == if planning.plan(result.signals, limit).is_best { 0 } else { 1 }
 
-  estimates = Signals.estimate(optics, min_signal)
+  estimates = Signals.estimate(optics, min_signal, min_share)
   planning.Plan { assignment, is_best } = planning.plan(estimates, limit)
   found = leaks.find(estimates, assignment, limit)
   var warnings = optics.warnings()
@@ -55,8 +61,9 @@ pub fn Report.describe_dye(self, dye: Size) -> Text {
     return "{@dye_name(dye)} goes in {@channel_name(channel)}, with a signal of {signal}."
   }
 
-  if any channel in 0..@signals.channel_count { @signals.is_usable(dye, channel) } {
-    "{@dye_name(dye)} has no channel: each one that sees it is taken."
+  needed = @signals.needed(dye)
+  if @signals.by_dye[dye].any(signal => signal >= needed) {
+    "{@dye_name(dye)} has no channel: each one that sees it well enough is taken."
   } else {
     "{@dye_name(dye)} has no channel: none gets a signal of {round_percent(@signals.min_signal)} from it."
   }

@@ -6,13 +6,20 @@ pub type Percent = Decimal(1)
 // The least that a channel has to see of a dye to count as a channel for it.
 pub type MinSignal = Percent where 0.1 <= it <= 100
 
+// How much of a dye's brightest signal a channel has to get as well.
+pub type MinShare = Percent where 0 <= it <= 100
+
 // `full_signal` is all of a dye's light under one laser at its peak. A channel's lasers add up, and
 // there are fewer than ten million wavelengths that they can have.
 pub type Signal = Int where 0 <= it <= 10_000_000 * full_signal
 pub const full_signal = 100_000_000
 
-pub data Signals { by_dye: List<List<Signal>>, channel_count: Size, min_signal: MinSignal }
-  where every row in by_dye { row.size == channel_count }
+pub data Signals {
+  by_dye: List<List<Signal>>,
+  channel_count: Size,
+  min_signal: MinSignal,
+  min_share: MinShare,
+} where every row in by_dye { row.size == channel_count }
 
 // Whether there's a row for each dye and a column for each channel, and each cell is that pair's.
 pub spec fn Signals.are_estimates_of(self, optics: Optics) -> Bool {
@@ -23,16 +30,16 @@ pub spec fn Signals.are_estimates_of(self, optics: Optics) -> Bool {
     }
 }
 
-pub fn Signals.estimate(optics: Optics, min_signal: MinSignal) -> Signals {
+pub fn Signals.estimate(optics: Optics, min_signal: MinSignal, min_share: MinShare) -> Signals {
   claim result.are_estimates_of(optics)
-  claim result.min_signal == min_signal
+  claim result.min_signal == min_signal and result.min_share == min_share
 
   channel_count = optics.channels.size
   by_dye = List.filled_by(optics.dyes.size, dye => {
     List.filled_by(channel_count, channel => rounded(optics.signal(dye, channel)))
   })
 
-  Signals { by_dye, channel_count, min_signal }
+  Signals { by_dye, channel_count, min_signal, min_share }
 }
 
 fn rounded(share: F64) -> Signal {
@@ -44,8 +51,13 @@ pub fn Signals.dye_count(self) -> Size { @by_dye.size }
 // The minimum signal, in a Signal's units.
 pub fn Signals.floor(self) -> Signal { @min_signal.units * (full_signal / 1000) }
 
-pub fn Signals.is_usable(self, dye: Size, channel: Size) -> Bool {
-  @by_dye[dye][channel] >= @floor()
+// The least signal with which a channel suits a dye.
+pub fn Signals.needed(self, dye: Size) -> Signal {
+  brightest = @by_dye[dye].max() else return @floor()
+
+  // Rounding may have raised the brightest signal by half a unit, and lowered another by as much.
+  // Without allowing for that, 1/3 would be less than half of 2/3.
+  max(@floor(), (@min_share.units * (2 * brightest - 1) - 1000).ceil_div(2000))
 }
 
 pub fn percent_text(signal: Signal) -> Text {

@@ -68,6 +68,7 @@ def check_example():
         for dye in dyes:
             own = channel_of.get(dye)
             whole = signals[dye][own] if own else max(signals[dye].values())
+            assert whole >= max(signals[dye].values()) / 2, (dye, own)
             for channel, signal in signals[dye].items():
                 percent = 100 * signal / whole
                 assert ((dye, channel) in leaks) == (channel != own and percent > 0.5), (dye, channel)
