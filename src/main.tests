@@ -160,6 +160,30 @@ test "a file that's missing or wrong is named" with scenarios {
   })
 }
 
+test "a filter's fractions under a % header are refused, since they'd hide a leak" with scenarios {
+  rows = "400,0\n569,0\n570,0.9\n620,0.9\n621,0\n900,0\n"
+  with_files(all_lasers_lab, () => {
+    write_file("lab/filters/red.csv", "nm,%T\n{rows}")
+    expect run_command("lab AF488 -o chart.svg") == refused(
+      "lab/filters/red.csv: its readings look like fractions, so "
+        + "write them as fractions with no % in the header. "
+        + "Do that for a really dark filter too, with 0.01 for 1%"
+    )
+    expect read_file("chart.svg") is none
+
+    write_file("lab/filters/red.csv", "nm,T\n{rows}")
+    expect run_command("lab AF488").stderr.contains("AF488 leaks 15.9% into Red")
+  })
+}
+
+test "a dark filter may be in percent if it reads above 1.05" with scenarios {
+  with_files(all_lasers_lab, () => {
+    write_file("lab/channels.csv", "channel,lasers,filters\nGreen,488,dark\n")
+    write_file("lab/filters/dark.csv", "nm,%T\n400,1.1\n900,1.1\n")
+    expect run_command("lab AF488").stderr.contains("AF488 goes in Green, with a signal of 1.1%.")
+  })
+}
+
 test "the saved chart is the one that's printed" with scenarios {
   in_lab(() => {
     printed = run_command("lab GFP Cy3")
