@@ -50,6 +50,42 @@ test "each mistake is explained, with its line" {
   expect refusal(:emission, "500,\"1\n").contains("line 1")
 }
 
+// In tenths of a percent, with as much noise as is allowed.
+type Passed = Int where -50 <= it <= 1050
+
+test "a filter is read as meant in either unit, unless a % header could be hiding fractions" (
+  drawn: List<Passed>,
+) {
+  peak = each(-1, 0, 1, 10, 11, 900, 1000, 1050)
+  header = each("nm,%T", "nm,T (%)", "% passed")
+  passed = drawn.map(tenths => min(tenths, peak)) + [peak, -50]
+  (fractions, percents) = (rows_of(passed, 1000.0), rows_of(passed, 10.0))
+  meant = area_of(:transmission, "nm,T\n{fractions}")
+
+  // Where nothing passes, the unit makes no difference.
+  if peak > 0 {
+    expect refusal(:transmission, "{header}\n{fractions}").contains("look like fractions")
+  } else {
+    expect area_of(:transmission, "{header}\n{fractions}") == 0.0 and meant == 0.0
+  }
+
+  if 0 < peak <= 10 {
+    expect refusal(:transmission, "{header}\n{percents}").contains("look like fractions")
+  } else {
+    expect (area_of(:transmission, "{header}\n{percents}") - meant).abs() < 1e-9
+  }
+}
+
+fn rows_of(values: [Int], divisor: F64) -> Text {
+  List.filled_by(values.size, i => "{500 + i},{F64(values[i]) / divisor}\n").join("")
+}
+
+test "a % in the header is doubted up to a reading of 1.05, and only in a filter's file" {
+  expect refusal(:transmission, "nm,%\n500,0\n510,1.05\n").contains("look like fractions")
+  expect refusal(:transmission, "nm,%\n500,0\n510,1.0501\n") == "accepted"
+  expect refusal(each(:absorption, :emission), "nm,%\n500,0\n510,0.9\n") == "accepted"
+}
+
 test "damaged input is refused, or gives levels from 0 to 1" (kind: Kind, edits: List<(u8, u8)>) {
   var bytes = copy "nm;%T\n500,5;1e-2\n\"510\";99\n520;-0,1\n".bytes
   for (position, byte) in edits { bytes[Int(position) % bytes.size] = byte }
