@@ -12,8 +12,6 @@
   900 nm and none between is a solid straight line there, and counts as measured.
 - **Should noise be averaged out?** What's below 0 is cut off and what's above it is kept, so a
   noisy baseline counts as light. Noise of ±4% made a leak of 6.6% into a long-pass channel.
-- **Should a filter that never passes more than 1% get a warning?** It gets none, so fractions under
-  a header such as `%T` are read as a hundred times too small, and so are the leaks through them.
 - **May staff link to measurements outside the folder,** such as dyes that several microscopes
   share? The program may only read the folder itself. Such a dye is offered, and then refused.
 - **May `-o` be a link?** It may, so someone who points it at a measurement during the second or so

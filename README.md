@@ -46,7 +46,9 @@ curves that the light passes, such as a dichroic mirror, a filter and the detect
 A curve has a wavelength in nanometers and a reading in each row, at any spacing and in any order,
 under an optional header. Commas, tabs, or semicolons with decimal commas all work. A dye's readings
 may be in any unit, with no mark between thousands. A filter's are transmission from 0 to 1, or from
-0 to 100 if its header has a `%` in it, and not optical density.
+0 to 100 if its header has a `%` in it, and not optical density. Under a `%`, a filter whose
+highest reading is above 0 and at most 1.05 is refused, since those look like fractions. So give a
+really dark filter in fractions, with no `%` in its header.
 
 ## How it decides
 A dye's **signal** in a channel is its absorption at the channel's lasers, as a share of its peak,

@@ -30,6 +30,7 @@ pub fn parse(name: Str, kind: Kind, text: Str) -> Curve {
   }
 
   is_in_percent = header.any(row => row.cells.any(cell => cell.contains("%")))
+  if kind == :transmission and is_in_percent { check_not_fractions(readings) }
   full_scale = match kind {
     :absorption | :emission => peak(readings)
     :transmission => if is_in_percent { 100.0 } else { 1.0 }
@@ -144,6 +145,16 @@ fn could_be_thousands(number: Str, mark: Str) -> Bool {
     and thousands is -999..=-1 | 1..=999
     and after.size == 3
     and after.bytes.all(byte => byte.is_digit())
+}
+
+// Fails if a filter's percentages would do as fractions too, and that would give another curve.
+fn check_not_fractions(readings: [Reading]) {
+  if readings.max_by(reading => reading.value) is some(top) and 0.0 < top.value <= 1.0 + noise {
+    fail Mistake {
+      message: "its readings look like fractions, so write them as fractions with no % in the "
+        + "header. Do that for a really dark filter too, with 0.01 for 1%",
+    }
+  }
 }
 
 fn peak(readings: [Reading]) -> F64 {

@@ -103,6 +103,11 @@ pub fn PlainDye.signal(self, channel: PlainChannel) -> F64 {
 }
 
 pub fn PlainCurve.csv(self) -> Text {
+  // A really dark filter has to be given in fractions.
+  if @points.map(point => point.1).max() == 1 {
+    return "nm,T\n" + @points.map(((at, percent)) => "{at},{F64(percent) / 100.0}\n").join("")
+  }
+
   "nm,%\n" + @points.map(((at, percent)) => "{at},{percent}\n").join("")
 }
 
