@@ -184,6 +184,23 @@ test "a dark filter may be in percent if it reads above 1.05" with scenarios {
   })
 }
 
+test "a long slope with no readings is warned of, and still counts as a straight line"
+    with scenarios {
+  with_files(all_lasers_lab, () => {
+    write_file("lab/dyes/AF488/emission.csv", "nm,value\n400,0\n490,0\n520,100\n550,40\n900,0\n")
+    result = run_command("lab AF488")
+    expect result.stderr == """
+      AF488 goes in Green, with a signal of 29.5%.
+      1 leak above 5%:
+        AF488 leaks 51.3% into Red, which is unused.
+      Warning: The emission of AF488 has no readings between 550 and 900 nm. It's taken to be a straight line there.
+
+      """
+    expect result.stdout.contains(">1 of 1 dye assigned. 1 leak above 5%. 1 warning.<")
+    expect not result.stdout.contains(`class="guess"`)
+  })
+}
+
 test "the saved chart is the one that's printed" with scenarios {
   in_lab(() => {
     printed = run_command("lab GFP Cy3")
