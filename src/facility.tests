@@ -1,7 +1,8 @@
 // From the staff's files to the report.
 import random { Rng }
 import system { FakeDisk }
-import ./labs { Lab, PlainCurve }
+import ./curves { Kind }
+import ./labs { Lab, PlainChannel, PlainCurve, PlainDye }
 import ./reports { Report }
 import ./signals { full_signal }
 
@@ -72,4 +73,41 @@ test "the report doesn't depend on how the files sample the curves" (seed: u32, 
   }
 
   if fine.signals == coarse.signals { expect fine.lines() == coarse.lines() }
+}
+
+// The steps and the percentages are on each side of what makes a gap, and some are noise.
+test "a curve's widest gap is found among its file's rows, in any order and unit" (
+  seed: u32,
+  kind: Kind,
+) {
+  var rng = random.new(seed), at = 300, points: List<(Int, Int)> = [(299, 100)]
+  for _ in 0..1 + rng.below(8) {
+    points.push((at, [-4, -1, 0, 0, 1, 2, 28, 29, 30, 99, 100][rng.below(11)]))
+    at += [1, 50, 51, 51, 120][rng.below(5)]
+  }
+
+  unit = if kind == :transmission { 0.01 } else { [1.0, 0.003, 730.0][rng.below(3)] }
+  var rows = points.map(((wavelength, percent)) => "{wavelength},{F64(percent) * unit}\n")
+  rng.shuffle(edit rows)
+
+  report =
+    report_on(flat_lab(), curve => if curve.kind == kind { rows.join("") } else { curve.csv() })
+  expect report.warnings.filter(warning => is_about_gap(warning)).join("")
+    == (PlainCurve { name: "X", kind, points }.gap_warning() else "")
+}
+
+fn is_about_gap(line: Str) -> Bool { line.contains(" has no readings between ") }
+
+// One dye and one channel, whose curves are all flat and all called X.
+fn flat_lab() -> Lab {
+  [absorption, emission, filter] = Kind.all.map(kind => PlainCurve {
+    name: "X",
+    kind,
+    points: [(300, 100), (900, 100)],
+  }) else panic("there are three kinds")
+
+  Lab {
+    dyes: [PlainDye { name: "X", absorption, emission }],
+    channels: [PlainChannel { name: "C", lasers: [488], filters: [filter] }],
+  }
 }

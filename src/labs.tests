@@ -173,12 +173,25 @@ fn guess(curve: PlainCurve, end: Int) -> Text {
   "held at {percent}.0%"
 }
 
+pub fn PlainCurve.gap_warning(self) -> Text? {
+  var gaps = List<(Int, Int)>()
+  for i in 1..@points.size {
+    ((low, from), (high, to)) = (@points[i - 1], @points[i])
+    if high - low > 50 and (to - from).abs() > 1 { gaps.push((low, high)) }
+  }
+
+  gaps.sort_by(((low, high)) => (low - high, low))
+  (start, end) = try gaps.first()
+  "The {@kind.name} of {@name} has no readings between {start} and {end} nm. It's taken to be a straight line there."
+}
+
 // Each dye's, and then each filter's, once.
 pub fn Lab.warnings(self) -> List<Text> {
   of_dyes = @dyes.flat_map(dye => [dye.absorption, dye.emission])
   var warnings = List<Text>()
   for curve in of_dyes + @channels.flat_map(channel => channel.filters) {
     if @warning(curve) is some(warning) { warnings.push_unique(warning) }
+    if curve.gap_warning() is some(warning) { warnings.push_unique(warning) }
   }
 
   warnings

@@ -340,8 +340,9 @@ fn run_on(generated: Lab, check: fn(CommandResult)) {
   })
 }
 
-test "each curve that falls short has its warning printed and charted, and no other has" (seed: u32)
-    with scenarios {
+test "each curve that falls short or has a gap is warned of in print and chart, and no other is" (
+  seed: u32,
+) with scenarios {
   generated = Lab.generate(seed)
   run_on(generated, result => {
     expect result.exit_code == 0
