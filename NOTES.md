@@ -8,8 +8,6 @@
   marked as unused, and has no say in which channels the dyes get.
 - **What is a curve worth where it wasn't measured?** Absorption and filters stay at their last
   value. Emission drops to 0, since a tail that never ended would outweigh the peak.
-- **Should a wide gap between samples get a warning?** It gets none. A glow with samples at 530 and
-  900 nm and none between is a solid straight line there, and counts as measured.
 - **Should noise be averaged out?** What's below 0 is cut off and what's above it is kept, so a
   noisy baseline counts as light. Noise of ±4% made a leak of 6.6% into a long-pass channel.
 - **May staff link to measurements outside the folder,** such as dyes that several microscopes
@@ -28,7 +26,10 @@
 7. An assigned dye's channel always gets at least the chosen share of its brightest signal.
 
 ## Other rules that a user would notice
-- Between two samples, a curve is a straight line, however far apart they are.
+- Between two samples, a curve is a straight line, however far apart they are. Across a gap it's
+  still drawn solid.
+- A gap is judged by the readings as they're written, before noise is cut off, and counts even where
+  no light falls. Its warning follows any other that the same curve has.
 - Absorption has to be measured across all the lasers. Emission and filters have to be measured
   wherever a chosen dye glows or any filter passes light. A curve that falls short gets a warning,
   even if it ends at 0, and so does an emission curve that ends above 0.

@@ -50,6 +50,10 @@ may be in any unit, with no mark between thousands. A filter's are transmission 
 highest reading is above 0 and at most 1.05 is refused, since those look like fractions. So give a
 really dark filter in fractions, with no `%` in its header.
 
+A curve gets a warning if it has a **gap**: two rows, neighbors by wavelength, that are more than
+50 nm apart, with readings that differ by more than 1% of a dye's peak or of a filter's 100%. The
+warning names the widest gap, or of equal ones the one at shorter wavelengths.
+
 ## How it decides
 A dye's **signal** in a channel is its absorption at the channel's lasers, as a share of its peak,
 times the share of its emission that passes the filters. Its **cross-talk** is its signal in another
@@ -72,8 +76,8 @@ Proved:
   channel is only tested.
 - **Warnings.** Once the files are read, every dye, laser and filter is kept, and each curve keeps
   its samples and the range that was measured. No curve is read beyond that range unless it has been
-  extended, and the report and its summary have a warning for each curve that was. What the warning
-  says is only tested.
+  extended, and the report and its summary have a warning for each curve that was. They also have
+  one for each curve in which a gap was found. Finding gaps, and what a warning says, are only tested.
 - **Signals.** The report has a signal for each dye and channel that was read, in that pair's place,
   and uses the limit, the minimum signal and the minimum share on the command line. The arithmetic
   that gives a signal is only tested.
@@ -95,8 +99,8 @@ Checked at run time:
 Only tested, mostly on generated microscopes:
 - Each leak is listed in the SVG, and shaded in the emission plot and in its own channel's close-up,
   at the wavelengths that leak and with the right area. No hatching covers its outline.
-- Exactly the curves that fall short have a warning printed and charted, and their lines are dotted
-  where they weren't measured. A dye that's left out is named, with the reason.
+- Exactly the curves that fall short or have a gap get a warning, printed and charted, and a line is
+  dotted past the ends of its measurements. A dye that's left out is named, with the reason.
 - The signals, against calculus, a plain model and a separate calculation in Python. Files that
   sample the same shapes differently give the same signals, to within a hundred-millionth.
 - The assignment is the best one, against trying them all for up to five dyes and five channels,

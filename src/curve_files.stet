@@ -1,6 +1,6 @@
 // Reads a curve from a file that has a wavelength and a reading in each row.
 import csv
-import ./curves { Curve, Kind, Nanometers, Sample }
+import ./curves { Curve, Kind, Nanometers, Sample, Span }
 import ./sheets { Mistake, Row }
 
 // A noisy instrument reads a little below 0, or above 100%. This much of the full scale is taken
@@ -50,7 +50,28 @@ pub fn parse(name: Str, kind: Kind, text: Str) -> Curve {
     Sample { wavelength: reading.wavelength, level }
   })
 
-  Curve.new(name, kind, without_noise(samples))
+  // Cutting off noise changes levels and adds samples, so a gap is looked for without that.
+  Curve.new(name, kind, without_noise(samples), widest_gap(samples))
+}
+
+// Whether two neighbors are too far apart, and too different, to trust the line between them.
+fn is_gap(before: Sample, after: Sample) -> Bool {
+  // The margin is for rounding, which makes 0.91 - 0.9 a little more than 0.01.
+  after.wavelength - before.wavelength > 50 and (after.level - before.level).abs() > 0.01 + 1e-12
+}
+
+// Of gaps that are equally wide, it returns the first.
+fn widest_gap(samples: [Sample]) -> Span? {
+  var widest: Span? = none
+  for i in 1..samples.size {
+    (before, after) = (samples[i - 1], samples[i])
+    if not is_gap(before, after) { continue }
+    gap = Span { low: before.wavelength, high: after.wavelength }
+    if widest is some(other) and other.high - other.low >= gap.high - gap.low { continue }
+    widest = gap
+  }
+
+  widest
 }
 
 // Cuts the line through the samples off at 0 and at 1. It gets a sample on each side of where it

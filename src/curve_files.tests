@@ -182,6 +182,15 @@ test "three decimals are read as that wherever the file leaves no doubt" {
     == curve(:transmission, [(500, 0.125), (510, 1.0)])
 }
 
+fn gap_in(text: Str) -> Span? { parse("X", :transmission, text).gap }
+
+test "a gap is more than 50 nm wide, between readings that are more than 1% apart" {
+  expect gap_in("500.1,0\n550.1,1\n") is none
+  expect gap_in("500.1,0\n550.101,1\n") == Span { low: 500.1, high: 550.101 }
+  expect gap_in("500,0.9\n600,0.91\n") is none
+  expect gap_in("500,0.9\n600,0.910001\n") == span(500, 600)
+}
+
 fn area_of(kind: Kind, text: Str) -> F64 {
   parsed = parse("X", kind, text)
   curves.area_of_product([parsed], parsed.span)

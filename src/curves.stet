@@ -58,12 +58,14 @@ spec fn is_rising(samples: [Sample]) -> Bool {
   }
 }
 
-// Between two samples, a curve is a straight line.
+// Between two samples, a curve is a straight line. `gap` is the widest stretch between two readings
+// where that line is in doubt.
 pub type Curve {
   pub readonly name: Text,
   pub readonly kind: Kind,
   pub readonly measured: Span,
   pub readonly span: Span,
+  pub readonly gap: Span?,
   samples: List<Sample>,
 }
   claim @samples.size >= 2
@@ -72,17 +74,17 @@ pub type Curve {
   claim @samples[0].wavelength == @span.low and @samples[@samples.size - 1].wavelength == @span.high
   claim every sample in @samples { @span.has(sample.wavelength) }
 
-pub fn Curve.new(take name: Text, kind: Kind, take samples: List<Sample>) -> Curve {
+pub fn Curve.new(take name: Text, kind: Kind, take samples: List<Sample>, gap: Span?) -> Curve {
   require samples.size >= 2
   require every i in 1..samples.size { samples[i - 1].wavelength < samples[i].wavelength }
 
   claim result.measured.low == (old samples)[0].wavelength
   claim result.measured.high == (old samples)[(old samples).size - 1].wavelength
-  claim result.span == result.measured
+  claim result.span == result.measured and result.gap == gap
   claim result.name == old name and result.kind == kind and identical(result.samples, old samples)
 
   span = Span { low: samples[0].wavelength, high: samples[samples.size - 1].wavelength }
-  Curve { name, kind, measured: span, span, samples }
+  Curve { name, kind, measured: span, span, gap, samples }
 }
 
 pub fn Curve.level_at(self, point: Nanometers) -> F64 {
@@ -134,6 +136,7 @@ pub spec fn Curve.extends(self, original: Curve) -> Bool {
   @name == original.name
     and @kind == original.kind
     and @measured == original.measured
+    and @gap == original.gap
     and identical(@samples_in(original.span), original.samples[..])
 }
 
@@ -165,7 +168,14 @@ pub fn Curve.extended(self, needed: Span) -> Curve {
     samples.push(Sample { wavelength: needed.high, level })
   }
 
-  Curve { name: @name, kind: @kind, measured: @measured, span: @span.joined(needed), samples }
+  Curve {
+    name: @name,
+    kind: @kind,
+    measured: @measured,
+    span: @span.joined(needed),
+    gap: @gap,
+    samples,
+  }
 }
 
 // Says what was guessed, if the curve has been extended.
@@ -191,6 +201,14 @@ fn Curve.guess_past(self, end: Nanometers) -> Text {
   if last.level == 0.0 { return "taken as 0" }
   level = if last.level < 0.001 { "under 0.1%" } else { "{(last.level * 100.0).to_fixed(1)}%" }
   if @kind.is_held { "held at {level}" } else { "taken as 0, though it ends at {level}" }
+}
+
+pub fn Curve.gap_warning(self) -> Text? {
+  claim (result is none) == (@gap is none)
+
+  gap = try @gap
+  "The {@kind.name} of {@name} has no readings between {number_text(gap.low)} and "
+    + "{number_text(gap.high)} nm. It's taken to be a straight line there."
 }
 
 // Returns the ends of `span`, and each wavelength between them where one of the curves has a

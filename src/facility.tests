@@ -58,12 +58,15 @@ fn resampled(curve: PlainCurve, edit rng: Rng) -> Text {
   }
 }
 
-test "the report doesn't depend on how the files sample the curves" (seed: u32, sampling: u32) {
+test "but for its gaps, the report doesn't depend on how the files sample the curves" (
+  seed: u32,
+  sampling: u32,
+) {
   lab = Lab.generate(seed)
   var rng = random.new(sampling)
   coarse = report_on(lab, curve => curve.csv())
   fine = report_on(lab, curve => resampled(curve, edit rng))
-  expect fine.warnings == coarse.warnings
+  expect without_gaps(fine.warnings) == without_gaps(coarse.warnings)
 
   // A signal that's halfway between two hundred-millionths may be rounded either way.
   for dye, row in coarse.signals.by_dye {
@@ -72,7 +75,9 @@ test "the report doesn't depend on how the files sample the curves" (seed: u32, 
     }
   }
 
-  if fine.signals == coarse.signals { expect fine.lines() == coarse.lines() }
+  if fine.signals == coarse.signals {
+    expect without_gaps(fine.lines()) == without_gaps(coarse.lines())
+  }
 }
 
 // The steps and the percentages are on each side of what makes a gap, and some are noise.
@@ -97,6 +102,8 @@ test "a curve's widest gap is found among its file's rows, in any order and unit
 }
 
 fn is_about_gap(line: Str) -> Bool { line.contains(" has no readings between ") }
+
+fn without_gaps(lines: [Text]) -> List<Text> { lines.filter(line => not is_about_gap(line)) }
 
 // One dye and one channel, whose curves are all flat and all called X.
 fn flat_lab() -> Lab {

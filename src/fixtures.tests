@@ -7,8 +7,14 @@ pub fn nm(whole: Int) -> Nanometers { Nanometers.units(whole * 1000) }
 
 pub fn span(low: Int, high: Int) -> Span { Span { low: nm(low), high: nm(high) } }
 
+// No file is read, so it has no gap however far apart its points are.
 pub fn curve(kind: Kind, points: [(Int, F64)], name: Str = "X") -> Curve {
-  Curve.new(name, kind, points.map(((at, level)) => Sample { wavelength: nm(at), level }))
+  Curve.new(
+    name,
+    kind,
+    points.map(((at, level)) => Sample { wavelength: nm(at), level }),
+    gap: none,
+  )
 }
 
 // A triangle that's 0 at `peak` ± 50 nm, and was measured from 300 to 900 nm.

@@ -12,7 +12,7 @@ const lab: List<(Text, Text)> = [
   ("lab/filters/red.csv", "nm;%T\n900;0\n700,001;0\n700;100\n580;100\n579,999;0\n300;0\n"),
   ("lab/dyes/GFP/absorption.csv", "300,0\n440,0\n490,1\n540,0\n900,0\n"),
   ("lab/dyes/GFP/emission.csv", "300,0\n470,0\n520,1\n570,0\n900,0\n"),
-  ("lab/dyes/Cy3/absorption.csv", "300,0\n450,0\n550,80\n600,0\n900,0\n"),
+  ("lab/dyes/Cy3/absorption.csv", "300,0\n450,0\n500,40\n550,80\n600,0\n900,0\n"),
   ("lab/dyes/Cy3/emission.csv", "300,0\n530,0\n580,7\n630,0\n900,0\n"),
 ]
 

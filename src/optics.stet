@@ -134,11 +134,12 @@ pub fn Optics.light_path(self, dye: Size, channel: Size) -> List<Curve> {
 }
 
 spec fn is_warned_of(curve: Curve, warnings: [Text]) -> Bool {
-  curve.span == curve.measured or (curve.warning() is some(warning) and warnings.has(warning))
+  (curve.span == curve.measured or (curve.warning() is some(warning) and warnings.has(warning)))
+    and (curve.gap is none or (curve.gap_warning() is some(of_gap) and warnings.has(of_gap)))
 }
 
 pub fn Optics.warnings(self) -> List<Text> {
-  // Every curve that was extended has its warning here.
+  // Every curve that was extended has its warning here, and so has every curve with a gap.
   claim every dye in @dyes {
     is_warned_of(dye.absorption, result) and is_warned_of(dye.emission, result)
   }
@@ -149,18 +150,19 @@ pub fn Optics.warnings(self) -> List<Text> {
 
   var warnings = List<Text>()
   for dye in @dyes {
-    add_warning(edit warnings, dye.absorption)
-    add_warning(edit warnings, dye.emission)
+    add_warnings(edit warnings, dye.absorption)
+    add_warnings(edit warnings, dye.emission)
   }
 
   for channel in @channels {
-    for filter in channel.filters { add_warning(edit warnings, filter) }
+    for filter in channel.filters { add_warnings(edit warnings, filter) }
   }
 
   warnings
 }
 
 // Several channels may share a filter, which is only warned of once.
-fn add_warning(edit warnings: List<Text>, curve: Curve) {
+fn add_warnings(edit warnings: List<Text>, curve: Curve) {
   if curve.warning() is some(warning) { warnings.push_unique(warning) }
+  if curve.gap_warning() is some(warning) { warnings.push_unique(warning) }
 }

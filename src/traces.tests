@@ -18,7 +18,7 @@ test "a fine curve is thinned, and keeps a spike of one sample" {
     level: if i == 31_337 { 1.0 } else { F64(i % 7) / 100.0 },
   })
 
-  trace = of_product([Curve.new("X", :emission, samples)], span(400, 650))
+  trace = of_product([Curve.new("X", :emission, samples, gap: none)], span(400, 650))
   expect trace.size <= 4 * (columns + 1)
   expect span_above(trace, 0.5) == Span.at(556.685)
 }
