@@ -1,19 +1,7 @@
 # Notes
 
 ## Open questions
-- **What is a leak measured against?** The spec gives no brightness for a dye or a laser. So
-  cross-talk is a dye's signal in another channel, as a percentage of its signal in its own. That is
-  what a sample with only that dye would show, and it doesn't depend on how strong the stain is.
-- **Is light in an unused channel a leak?** It is taken to be one, so that none is hidden. It's
-  marked as unused, and has no say in which channels the dyes get.
-- **What is a curve worth where it wasn't measured?** Absorption and filters stay at their last
-  value. Emission drops to 0, since a tail that never ended would outweigh the peak.
-- **Should noise be averaged out?** What's below 0 is cut off and what's above it is kept, so a
-  noisy baseline counts as light. Noise of ±4% made a leak of 6.6% into a long-pass channel.
-- **May staff link to measurements outside the folder,** such as dyes that several microscopes
-  share? The program may only read the folder itself. Such a dye is offered, and then refused.
-- **May `-o` be a link?** It may, so someone who points it at a measurement during the second or so
-  that a run takes can get past rule 6.
+None.
 
 ## Rules that must always hold
 1. Each assigned dye has its own channel, and no channel is used twice.
@@ -30,6 +18,9 @@
   still drawn solid.
 - A gap is judged by the readings as they're written, before noise is cut off, and counts even where
   no light falls. Its warning follows any other that the same curve has.
+- Past its ends, absorption or a filter stays at its last value, and emission drops to 0.
+- Light in an unused channel is a leak too. It's marked as unused, and has no say in which channels
+  the dyes get.
 - Absorption has to be measured across all the lasers. Emission and filters have to be measured
   wherever a chosen dye glows or any filter passes light. A curve that falls short gets a warning,
   even if it ends at 0, and so does an emission curve that ends above 0.

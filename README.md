@@ -65,6 +65,13 @@ brightest signal in any channel, used or not. As many dyes as possible get a cha
 them. Among the ways to do that, it takes the one with the least cross-talk above the limit in the
 channels that are used, and then the brightest.
 
+## Limits
+- Noise isn't averaged out. What's above 0 counts as light, so smooth a noisy baseline first.
+- A link out of the folder is refused, so copy in any dyes that several microscopes share.
+- `-o` may be a link, and one that's changed while the program runs isn't noticed.
+- With many overlapping dyes and channels, the search may stop early, with a warning. Its answer may
+  then depend on the order in which the dyes are named.
+
 ## What's proved, and what's tested
 The proofs are about runs that finish. They don't rule out a crash, and they stop at the report: how
 it's worded, and that it's printed and drawn, are only tested.
@@ -106,5 +113,4 @@ Only tested, mostly on generated microscopes:
 - The assignment is the best one, against trying them all for up to five dyes and five channels,
   with several minimum signals and shares. As many dyes as possible get a channel that suits them,
   for up to 14 of each.
-- Reading the files, and never saving the chart over one of them, even through a link or `..`. A
-  link that someone changes while the program runs isn't noticed.
+- Reading the files, and never saving the chart over one of them, even through a link or `..`.
