@@ -79,12 +79,13 @@ it's worded, and that it's printed and drawn, are only tested.
 Proved:
 - **Channels.** An assignment never has a channel twice, or two channels for a dye, and a dye's
   channel gets at least the minimum signal from it. It also gets the minimum share of the dye's
-  brightest signal, to within the hundred-millionth that signals are rounded to. That any dye gets a
-  channel is only tested.
+  brightest signal, to within the hundred-millionth that signals are rounded to. That no dye is
+  needlessly left out, or that any gets a channel at all, is only tested.
 - **Warnings.** Once the files are read, every dye, laser and filter is kept, and each curve keeps
   its samples and the range that was measured. No curve is read beyond that range unless it has been
   extended, and the report and its summary have a warning for each curve that was. They also have
-  one for each curve in which a gap was found. Finding gaps, and what a warning says, are only tested.
+  one for each curve in which a gap was found. Finding gaps, and what a warning says, are only
+  tested.
 - **Signals.** The report has a signal for each dye and channel that was read, in that pair's place,
   and uses the limit, the minimum signal and the minimum share on the command line. The arithmetic
   that gives a signal is only tested.
