@@ -12,6 +12,10 @@ None.
    that is left out is named, with its leaks.
 6. The chart is never saved over the staff's measurements.
 7. An assigned dye's channel always gets at least the chosen share of its brightest signal.
+8. If any panel exists, one is picked, even if the search stops early. Unless it warns of that, none
+   is better.
+9. The picked dyes' channels, leaks and warnings are just what naming those dyes in that order
+   gives, plus the warnings about the choice.
 
 ## Other rules that a user would notice
 - Between two samples, a curve is a straight line, however far apart they are. Across a gap it's
@@ -44,5 +48,13 @@ None.
 - The chart isn't saved as channels.csv, or anywhere in filters/ or dyes/. If there's a link in one
   of those two, the program can't see where it leads, so the only files that it then replaces are
   earlier charts and empty ones. Nor is it saved through a link to a file that isn't there.
-- A dye's name may be typed in any case, but only once. channels.csv has to be UTF-8, and no file
-  may be UTF-16.
+- A dye's name may be typed in any case, but only once in an argument, and only once alone.
+  channels.csv has to be UTF-8, and no file may be UTF-16.
+- Every dye that's offered for a place counts as compared, even one that no channel suits.
+- The summary lacks a warning unless it has it word for word. So a dye is named for its guesses even
+  if the summary has a longer warning about the same filter. With no panel, any warning counts.
+- A dye that `--add` brings in is also skipped if one of its files is missing or can't be read.
+  Skipped dyes are warned of in the order on offer.
+- Asking for more places than there are dyes or channels isn't bad input. There's just no panel.
+- If there are several panels, and the search for one's channels stops early, that also gets the
+  warning of too many panels.
