@@ -5,7 +5,7 @@ import ./leaks { Limit }
 import ./signals { Signal, Signals, full_signal }
 
 // `is_best` is false if the search ran out of steps before it had ruled out every other assignment.
-pub data Plan { assignment: Assignment, is_best: Bool }
+pub data Plan { assignment: Assignment, cost: Cost, is_best: Bool, steps_taken: Int }
 
 // About a second's work. The search is exponential at worst, and it takes a dozen overlapping dyes
 // with dozens of channels to use this up.
@@ -50,13 +50,13 @@ pub fn plan(signals: Signals, limit: Limit, steps: Int = default_steps) -> Plan 
     search.best_cost = search.best_cost.plus(search.added_cost(dye, own, decided: dye))
   }
 
-  if search.best_cost.excess == 0 { return Plan { assignment: start, is_best: true } }
+  if search.best_cost.excess == 0 { return search.outcome(steps, is_best: true) }
   search.current = Assignment.empty(signals.dye_count(), signals.channel_count)
   search.explore(0, Cost {}, start.left_out_count()) catch _ {
-    return Plan { assignment: search.best, is_best: false }
+    return search.outcome(steps, is_best: false)
   }
 
-  Plan { assignment: search.best, is_best: true }
+  search.outcome(steps, is_best: true)
 }
 
 // Gives as many dyes as possible a channel. Among the ways to do that, it takes the one whose
@@ -93,8 +93,8 @@ fn dimness(signal: Signal) -> Int {
 }
 
 // `excess` is the cross-talk above the limit, in tenths of a percent. Costs compare by that first.
-data Cost { excess: Int = 0, dimness: Int = 0 }
-Cost is Ordered
+pub data Cost { excess: Int = 0, dimness: Int = 0 }
+pub Cost is Ordered
 
 fn Cost.plus(self, other: Cost) -> Cost {
   Cost { excess: @excess + other.excess, dimness: @dimness + other.dimness }
@@ -115,6 +115,10 @@ type Search {
   steps_left: Int,
 }
   claim is_allowed(@current, @signals) and is_allowed(@best, @signals)
+
+fn Search.outcome(self, steps_given: Int, is_best: Bool) -> Plan {
+  Plan { assignment: @best, cost: @best_cost, is_best, steps_taken: steps_given - @steps_left }
+}
 
 // The dyes before `dye` are decided, at a cost of `so_far`, and `spare` more may be left out.
 fn Search.explore(edit self, dye: Size, so_far: Cost, spare: Int) {

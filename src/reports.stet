@@ -34,7 +34,7 @@ pub fn Report.new(
     == if planning.plan(result.signals, limit).is_best { 0 } else { 1 }
 
   estimates = Signals.estimate(optics, min_signal, min_share)
-  planning.Plan { assignment, is_best } = planning.plan(estimates, limit)
+  planning.Plan { assignment, is_best, .. } = planning.plan(estimates, limit)
   found = leaks.find(estimates, assignment, limit)
   var warnings = optics.warnings()
   if not is_best {

@@ -3,7 +3,13 @@
 import random { Rng }
 
 // `rows` has each dye's signals in percent, and `places` has each place's dyes as written.
-pub data Request { rows: List<List<Int>>, places: List<List<Size>>, minimum: Int, share: Int }
+pub data Request {
+  rows: List<List<Int>>,
+  places: List<List<Size>>,
+  minimum: Int,
+  share: Int,
+  limit: Int,
+}
 
 // There are few signals to choose from, and some dyes are twins, so that panels often tie.
 pub fn Request.generate(seed: u32) -> Request {
@@ -19,6 +25,7 @@ pub fn Request.generate(seed: u32) -> Request {
     places: List.filled_by(1 + rng.below(4), _ => any_place(edit rng, rows.size)),
     minimum: [1, 1, 2, 21][rng.below(4)],
     share: [0, 0, 25, 50, 100][rng.below(5)],
+    limit: [0, 5, 30, 100][rng.below(4)],
   }
 }
 
@@ -52,7 +59,44 @@ pub fn Request.most_filled(self) -> Int {
   var subsets: List<List<List<Size>>> = [[]]
   for place in @places { subsets += subsets.map(subset => subset + [place]) }
   subsets
-    .filter(subset => ways(subset).any(dyes => not @assignments(dyes).is_empty()))
-    .map(subset => subset.size)
-    .max() else panic("no places can always be filled")
+      .filter(subset => ways(subset).any(dyes => not @assignments(dyes).is_empty()))
+      .map(subset => subset.size)
+      .max()
+    else panic("no places can always be filled")
+}
+
+// `cost` is the tenths of a percent above the limit, and then the dimness. `worsts` has the worst
+// cross-talk, in tenths, of each assignment that costs that little.
+pub data PlainPanel { dyes: List<Size>, cost: (Int, Int), worsts: List<Int> }
+
+// Every panel, with the best first.
+pub fn Request.panels(self) -> List<PlainPanel> {
+  var seen = Set<List<Size>>(), panels = List<PlainPanel>()
+  for dyes in ways(@places) {
+    if not seen.add(dyes.sorted()) { continue }
+    scores = @assignments(dyes).map(channels => @score(dyes, channels))
+    cost = scores.map(score => score.0).min() else continue
+    worsts = scores.filter(score => score.0 == cost).map(score => score.1)
+    panels.push(PlainPanel { dyes, cost, worsts })
+  }
+
+  panels.sorted_by(panel => panel.cost)
+}
+
+fn Request.score(self, dyes: [Size], channels: [Size]) -> ((Int, Int), Int) {
+  var excess = 0, dimness = 0, worst = 0
+  for at, dye in dyes {
+    whole = @rows[dye][channels[at]]
+
+    // Brightness is compared in steps of 0.1%, which are counted down from the largest Int.
+    dimness += ((F64(Int.max_value()) / F64(whole * 1_000_000)).ln() * 1000.0).round().to_int()
+      else panic("it's small")
+    for channel in channels.filter(channel => channel != channels[at]) {
+      tenths = (@rows[dye][channel] * 1000).ceil_div(whole)
+      excess += max(tenths - @limit * 10, 0)
+      worst = max(worst, tenths)
+    }
+  }
+
+  ((excess, dimness), worst)
 }

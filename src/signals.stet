@@ -48,6 +48,16 @@ fn rounded(share: F64) -> Signal {
 
 pub fn Signals.dye_count(self) -> Size { @by_dye.size }
 
+// The signals of just these dyes, in this order.
+pub fn Signals.of_dyes(self, dyes: [Size]) -> Signals {
+  Signals {
+    by_dye: dyes.map(dye => @by_dye[dye]),
+    channel_count: @channel_count,
+    min_signal: @min_signal,
+    min_share: @min_share,
+  }
+}
+
 // The minimum signal, in a Signal's units.
 pub fn Signals.floor(self) -> Signal { @min_signal.units * (full_signal / 1000) }
 
