@@ -10,12 +10,30 @@ import ./channel_files
 import ./curve_files
 import ./curves { Curve, Kind }
 import ./optics { Channel, Dye, Optics }
+import ./places { Place }
 import ./sheets { Mistake }
 
 pub fn load(folder: Path, dye_names: [Text]) -> Optics {
   channels = load_channels(folder)
   chosen = choose_dyes(offered_dyes(folder), dye_names)
   Optics.new(chosen.map(name => load_dye(folder, name)), channels)
+}
+
+// What there is to pick from. `dyes` are those that may fill a place, in the order on offer.
+pub data Offer { dyes: List<Dye>, channels: List<Channel>, places: List<Place> }
+
+// Each argument is a place, with a / between its alternatives.
+pub fn load_offer(folder: Path, arguments: [Text]) -> Offer {
+  channels = load_channels(folder)
+  offered = offered_dyes(folder)
+  named = choose_places(offered, arguments)
+  dyes =
+    offered.filter(name => named.any(place => place.has(name))).map(name => load_dye(folder, name))
+  places: List<Place> = named.map(place => place.map(name => {
+    dyes.find_where(dye => dye.name == name) else panic("every dye that's named was read")
+  }))
+
+  Offer { dyes, channels, places }
 }
 
 // Fails if saving to `path` could replace a file that the staff keep.
@@ -78,12 +96,25 @@ fn choose_dyes(offered: [Text], typed: [Text]) -> List<Text> {
     found = offered.first_where(each => each == name)
       else offered.first_where(each => unicode.name_key(each) == unicode.name_key(name))
       else fail Mistake { message: "there's no dye called \"{name}\". {choices}" }
-    if chosen.has(found) { fail Mistake { message: "{found} is named twice" } }
+    if chosen.has(found) { fail named_twice(found) }
     chosen.push(found)
   }
 
   chosen
 }
+
+// Returns the names of each place's alternatives.
+fn choose_places(offered: [Text], arguments: [Text]) -> List<List<Text>> {
+  named =
+    arguments.map(argument => choose_dyes(offered, argument.split('/').map(name => Text(name))))
+  for at, place in named {
+    if place is [alone] and named[..at].has(place) { fail named_twice(alone) }
+  }
+
+  named
+}
+
+fn named_twice(name: Str) -> Mistake { Mistake { message: "{name} is named twice" } }
 
 fn load_dye(folder: Path, name: Str) -> Dye {
   Dye {

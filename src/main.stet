@@ -1,12 +1,14 @@
-// spectra FOLDER DYE... [-o FILE]
+// spectra FOLDER DYE[/DYE]... [-o FILE]
 //
 // The chart goes to standard output or the file, and a summary to standard error.
 import cli
 import io
 import system
 import ./chart
-import ./facility
+import ./facility { Offer }
 import ./leaks { Limit }
+import ./optics { Optics }
+import ./picking
 import ./reports { Report }
 import ./sheets { Mistake }
 import ./signals { MinShare, MinSignal }
@@ -14,7 +16,7 @@ import ./signals { MinShare, MinSignal }
 // Assigns fluorescent dyes to a microscope's channels, and charts their spectra and leaks as SVG.
 data Options {
   folder: cli.File,           // the folder with channels.csv, filters/ and dyes/
-  dyes: List<Text>,           // the dyes in the sample
+  dyes: List<Text>,           // a dye in the sample, or alternatives to pick from, as in Cy3/Cy5
   out: cli.File?,             // where to save the chart, in place of printing it
   limit: Limit = 5,           // the percentage of cross-talk above which it's a leak
   min_signal: MinSignal = 1,  // the percentage of a dye's light that its channel has to see
@@ -29,6 +31,10 @@ Options is cli.Cli {
   min_signal as "--min-signal PERCENT",
   min_share as "--min-share PERCENT"
 }
+
+fn Options.has_choice(self) -> Bool { @dyes.any(dye => dye.contains("/")) }
+
+type Input = sample(Optics) | offer(Offer)
 
 // Saving the chart is the only change to any file, and its path has been checked against the folder
 // that was read.
@@ -61,10 +67,18 @@ fn stop(exit_code: u8, message: Str) -> u8 {
 
 fn not_written(error: io.Error) -> u8 { stop(3, "the chart wasn't written: {error.unquoted()}") }
 
+fn load(folder: Path, options: Options) -> Input {
+  if options.has_choice() {
+    :offer(facility.load_offer(folder, options.dyes))
+  } else {
+    :sample(facility.load(folder, options.dyes))
+  }
+}
+
 fn main() -> u8 {
   options = cli.read<Options>("spectra") catch e { return cli.report(e) }
   (folder, out) = (options.folder.path(), options.out?.path())
-  optics = facility.load(folder, options.dyes) catch e {
+  input = load(folder, options) catch e {
     return match e {
       Mistake(mistake) => stop(2, mistake.message)
       io.Error(error) => stop(2, "{error.unquoted()}")
@@ -80,7 +94,15 @@ fn main() -> u8 {
     }
   }
 
-  report = Report.new(optics, options.limit, options.min_signal, options.min_share)
+  Options { limit, min_signal, min_share, .. } = options
+  report = match take input {
+    :sample(optics) => Report.new(optics, limit, min_signal, min_share)
+    :offer(offer) => picking.pick(offer, limit, min_signal, min_share) catch e {
+      for warning in e.warnings { io.print_error("Warning: {warning}") }
+      return stop(1, e.message)
+    }
+  }
+
   for line in report.lines() { io.print_error(line) }
   io.save_or_print(out, add => add(chart.svg(report))) catch e { return not_written(e) }
 

@@ -144,7 +144,7 @@ test "a wrong choice of dyes is refused" with scenarios {
     write_file("lab/dyes/Thumbs.db", "This isn't a dye.")
     expect run_command("lab") == refused("name the dyes to chart. The dyes are: Cy3, GFP")
     expect run_command("lab ../x")
-      == refused("there's no dye called \"../x\". The dyes are: Cy3, GFP")
+      == refused("there's no dye called \"..\". The dyes are: Cy3, GFP")
     expect run_command("lab GFP gfp") == refused("GFP is named twice")
   })
 }
@@ -395,5 +395,119 @@ test "a line is solid where its curves were measured, and dotted where one is a 
       expect_outline(generated, emission, emission.groups("filter")[i], channel.filters)
       expect_outline(generated, close_ups[i], close_ups[i].groups("filter")[0], channel.filters)
     }
+  })
+}
+
+// Four channels with a laser each, and six dyes to pick from.
+const stocked_lab: List<(Text, Text)> = [
+  (
+    "lab/channels.csv",
+    "channel,lasers,filters\nBlue,405,blue\nGreen,488,green\nRed,561,red\nFar,640,far\n",
+  ),
+  ("lab/filters/blue.csv", "nm,value\n400,0\n429,0\n430,0.9\n480,0.9\n481,0\n900,0\n"),
+  ("lab/filters/green.csv", "nm,value\n400,0\n499,0\n500,0.9\n550,0.9\n551,0\n900,0\n"),
+  ("lab/filters/red.csv", "nm,value\n400,0\n569,0\n570,0.9\n630,0.9\n631,0\n900,0\n"),
+  ("lab/filters/far.csv", "nm,value\n400,0\n659,0\n660,0.9\n730,0.9\n731,0\n900,0\n"),
+  ("lab/dyes/AF488/absorption.csv", "nm,value\n300,0\n440,0\n488,90\n495,100\n530,0\n900,0\n"),
+  ("lab/dyes/AF488/emission.csv", "nm,value\n300,0\n490,0\n520,100\n550,40\n590,0\n900,0\n"),
+  (
+    "lab/dyes/Cy3/absorption.csv",
+    "nm,value\n300,0\n460,0\n488,40\n530,70\n561,100\n590,0\n900,0\n",
+  ),
+  ("lab/dyes/Cy3/emission.csv", "nm,value\n300,0\n520,0\n550,50\n580,100\n620,40\n650,0\n900,0\n"),
+  (
+    "lab/dyes/Cy5/absorption.csv",
+    "nm,value\n300,0\n540,0\n561,10\n600,40\n645,100\n680,0\n900,0\n",
+  ),
+  ("lab/dyes/Cy5/emission.csv", "nm,value\n300,0\n620,0\n640,10\n670,100\n700,30\n740,0\n900,0\n"),
+  ("lab/dyes/DAPI/absorption.csv", "nm,value\n300,0\n320,0\n360,100\n405,20\n430,0\n900,0\n"),
+  ("lab/dyes/DAPI/emission.csv", "nm,value\n300,0\n420,0\n460,100\n500,50\n540,0\n900,0\n"),
+  ("lab/dyes/EGFP/absorption.csv", "nm,value\n300,0\n390,0\n440,30\n488,100\n520,0\n900,0\n"),
+  ("lab/dyes/EGFP/emission.csv", "nm,value\n300,0\n490,0\n510,100\n540,40\n580,0\n900,0\n"),
+  (
+    "lab/dyes/mCherry/absorption.csv",
+    "nm,value\n300,0\n500,0\n540,30\n561,60\n587,100\n630,10\n650,0\n900,0\n",
+  ),
+  ("lab/dyes/mCherry/emission.csv", "nm,value\n300,0\n580,0\n610,100\n650,40\n700,0\n900,0\n"),
+]
+
+fn summary_of(command: Str) -> Text {
+  result = run_command("{command} -o chart.svg")
+  expect result.exit_code == 0 and result.stdout == ""
+  result.stderr
+}
+
+test "the alternative that leaks least is picked, and the brightest if none leaks" with scenarios {
+  with_files(stocked_lab, () => {
+    expect summary_of("lab EGFP Cy3/mCherry")
+      .starts_with("Picked EGFP, mCherry, with a worst cross-talk of 0.0%.\n")
+    expect summary_of("lab egfp CY3/mcherry --limit 30")
+      .starts_with("Picked EGFP, Cy3, with a worst cross-talk of 7.6%.\n")
+  })
+}
+
+test "the next best panels are listed, if there are any" with scenarios {
+  with_files(stocked_lab, () => {
+    expect summary_of("lab DAPI Cy5/AF488/Cy3 Cy5/AF488/Cy3").starts_with("""
+      Picked DAPI, Cy5, AF488, with a worst cross-talk of 0.0%.
+      Next best:
+        DAPI, Cy5, Cy3, with a worst cross-talk of 0.1%.
+        DAPI, AF488, Cy3, with a worst cross-talk of 7.6%.
+      DAPI goes in Blue
+      """)
+    expect summary_of("lab EGFP/Cy3 EGFP")
+      .starts_with("Picked Cy3, EGFP, with a worst cross-talk of 7.6%.\nCy3 goes in Red")
+  })
+}
+
+fn no_panel(filled: Str, warnings: Str = "") -> CommandResult {
+  CommandResult {
+    exit_code: 1,
+    stderr: "{warnings}spectra: no panel gives every dye a channel: at most {filled} get one\n",
+  }
+}
+
+test "with no panel there's no chart, and it says how many places can be filled" with scenarios {
+  with_files(stocked_lab, () => {
+    expect run_command("lab EGFP AF488/DAPI DAPI/EGFP -o chart.svg") == no_panel("2 of 3")
+    expect run_command("lab EGFP Cy3/Cy5 --min-signal 100") == no_panel("0 of 2")
+    expect read_file("chart.svg") is none
+  })
+}
+
+test "a wrong place is refused" with scenarios {
+  in_lab(() => {
+    for (place, name) in [("GFP/Cy9", "Cy9"), ("GFP/", ""), ("/GFP", ""), ("GFP//Cy3", "")] {
+      expect run_command("lab {place}")
+        == refused("there's no dye called \"{name}\". The dyes are: Cy3, GFP")
+    }
+
+    expect run_command("lab GFP/Cy3/gfp") == refused("GFP is named twice")
+    expect run_command("lab GFP Cy3/GFP gfp") == refused("GFP is named twice")
+    expect run_command("lab GFP/Cy3 -o lab/channels.csv")
+      == refused("the chart can't be saved among the measurements")
+  })
+}
+
+fn guesses_about(names: Str) -> Text {
+  "Warning: The choice also rests on guesses about {names}. Chart a dye alone to see them.\n"
+}
+
+test "a dye that lost on a guess is named, and has no warning of its own" with scenarios {
+  with_files(stocked_lab, () => {
+    write_file("lab/dyes/Cy3/emission.csv", "nm,value\n300,0\n520,0\n550,50\n580,100\n620,40\n")
+    expect summary_of("lab EGFP Cy3/mCherry")
+      .ends_with("No leaks above 5%.\n{guesses_about("Cy3")}")
+    expect run_command("lab mCherry Cy3/Cy5 Cy5") == no_panel("2 of 3", guesses_about("Cy3"))
+  })
+}
+
+test "a filter's guess counts against a dye unless the summary has it too" with scenarios {
+  with_files(stocked_lab, () => {
+    // Only Cy5 glows above 731 nm.
+    write_file("lab/filters/blue.csv", "400,0\n429,0\n430,0.9\n480,0.9\n481,0\n735,0\n")
+    expect summary_of("lab EGFP Cy5/mCherry --limit 0").starts_with("Picked EGFP, Cy5,")
+    expect not summary_of("lab EGFP Cy5/mCherry --limit 0").contains("also rests")
+    expect summary_of("lab Cy5/EGFP").ends_with("No leaks above 5%.\n{guesses_about("Cy5")}")
   })
 }

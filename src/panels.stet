@@ -18,7 +18,7 @@ pub data NoPanel { filled: Size }
 const most_panels = 4
 
 // A few seconds' work, in steps that are about as long as those of `planning`.
-const default_steps = 400_000_000
+pub const default_steps = 400_000_000
 
 // Ranks panels by what their assignments cost, and then by the order of the alternatives.
 pub fn rank(

@@ -5,6 +5,7 @@ import ./optics { Optics }
 import ./planning
 import ./signals { MinShare, MinSignal, Percent, Signal, Signals }
 
+// `preface` has the lines that say which dyes were picked, if there was a choice.
 pub type Report {
   pub readonly optics: Optics,
   pub readonly signals: Signals,
@@ -12,6 +13,7 @@ pub type Report {
   pub readonly limit: Limit,
   pub readonly leaks: List<Leak>,
   pub readonly warnings: List<Text>,
+  pub readonly preface: List<Text> = [],
 }
 
 pub fn Report.new(
@@ -44,6 +46,11 @@ pub fn Report.new(
   }
 
   Report { optics, signals: estimates, assignment, limit, leaks: found, warnings }
+}
+
+pub fn Report.add_choice(edit self, take preface: List<Text>, warnings: [Text]) {
+  @preface = preface
+  @warnings.extend(warnings)
 }
 
 pub fn Report.dye_name(self, dye: Size) -> Str { @optics.dyes[dye].name }
@@ -102,7 +109,7 @@ pub fn Report.lines(self) -> List<Text> {
   claim every leak in @leaks { result.has("  {@describe_leak(leak)}") }
   claim every warning in @warnings { result.has("Warning: {warning}") }
 
-  var lines = List.filled_by(@optics.dyes.size, dye => @describe_dye(dye))
+  var lines = @preface + List.filled_by(@optics.dyes.size, dye => @describe_dye(dye))
   lines.push("{@leaks_heading()}{if @leaks.is_empty() { "." } else { ":" }}")
   lines.append(@leaks.map(leak => "  {@describe_leak(leak)}"))
   lines.append(@warnings.map(warning => "Warning: {warning}"))

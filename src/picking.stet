@@ -1,0 +1,79 @@
+// Picks a visitor's dyes from those on offer, and says why.
+import ./facility { Offer }
+import ./leaks { Limit }
+import ./optics { Optics }
+import ./panels { Panel }
+import ./reports { Report }
+import ./signals { MinShare, MinSignal, Signals }
+
+// There's no panel, and so no report to put the warnings in.
+pub data NothingToPick { message: Text, warnings: List<Text> }
+
+// Returns the report on the best panel's dyes.
+pub fn pick(
+  offer: Offer,
+  limit: Limit,
+  min_signal: MinSignal,
+  min_share: MinShare,
+  steps: Int = panels.default_steps,
+) -> Report {
+  // A dye's signals don't depend on what else is in the sample.
+  estimates = Signals {
+    by_dye: List.filled_by(offer.dyes.size, dye => {
+      Signals.estimate(optics_of(offer, [dye]), min_signal, min_share).by_dye[0]
+    }),
+    channel_count: offer.channels.size,
+    min_signal,
+    min_share,
+  }
+
+  ranking = panels.rank(offer.places, estimates, limit, steps) catch e {
+    fail NothingToPick {
+      message: "no panel gives every dye a channel: at most {e.filled} of {offer.places.size} get one",
+      warnings: choice_warnings(offer, picked: [], given: []),
+    }
+  }
+
+  picked = ranking.panels[0].dyes
+  var report = Report.new(optics_of(offer, picked), limit, min_signal, min_share)
+  var warnings = choice_warnings(offer, picked, report.warnings)
+  if not ranking.is_best {
+    warnings.push("There were too many panels to try them all. Another may be better.")
+  }
+
+  report.add_choice(preface(offer, ranking.panels), warnings)
+  report
+}
+
+fn optics_of(offer: Offer, dyes: [Size]) -> Optics {
+  Optics.new(dyes.map(dye => offer.dyes[dye]), offer.channels)
+}
+
+fn preface(offer: Offer, best: [Panel]) -> List<Text> {
+  var lines: List<Text> = ["Picked {describe(offer, best[0])}"]
+  if best.size > 1 { lines.push("Next best:") }
+  lines + best[1..].map(panel => "  {describe(offer, panel)}")
+}
+
+fn describe(offer: Offer, panel: Panel) -> Text {
+  names = panel.dyes.map(dye => offer.dyes[dye].name)
+  "{names.join(", ")}, with a worst cross-talk of {panel.worst}%."
+}
+
+// The warnings about the dyes that weren't picked. `given` are those that the summary already has.
+fn choice_warnings(offer: Offer, picked: [Size], given: [Text]) -> List<Text> {
+  var guessed = List<Text>(), warnings = List<Text>()
+  for at, dye in offer.dyes {
+    if not picked.has(at) and optics_of(offer, [at]).warnings().any(each => not given.has(each)) {
+      guessed.push(dye.name)
+    }
+  }
+
+  if not guessed.is_empty() {
+    warnings.push(
+      "The choice also rests on guesses about {guessed.join(", ")}. Chart a dye alone to see them."
+    )
+  }
+
+  warnings
+}
