@@ -5,6 +5,7 @@
 //     dyes/NAME/absorption.csv
 //     dyes/NAME/emission.csv
 import io
+import system
 import unicode
 import ./channel_files
 import ./curve_files
@@ -20,20 +21,40 @@ pub fn load(folder: Path, dye_names: [Text]) -> Optics {
 }
 
 // What there is to pick from. `dyes` are those that may fill a place, in the order on offer.
-pub data Offer { dyes: List<Dye>, channels: List<Channel>, places: List<Place> }
+pub data Offer {
+  dyes: List<Dye>,
+  channels: List<Channel>,
+  named: List<Place>,
+  added: Int,           // how many more places there are, which any of the dyes may fill
+  skipped: List<Text>,  // a warning for each dye that was left out because its files were refused
+}
 
 // Each argument is a place, with a / between its alternatives.
-pub fn load_offer(folder: Path, arguments: [Text]) -> Offer {
+pub fn load_offer(folder: Path, arguments: [Text], added: Int) -> Offer {
   channels = load_channels(folder)
   offered = offered_dyes(folder)
-  named = choose_places(offered, arguments)
-  dyes =
-    offered.filter(name => named.any(place => place.has(name))).map(name => load_dye(folder, name))
-  places: List<Place> = named.map(place => place.map(name => {
+  names = choose_places(offered, arguments)
+  var dyes = List<Dye>(), skipped = List<Text>()
+  for name in offered {
+    if names.any(place => place.has(name)) {
+      dyes.push(load_dye(folder, name))
+    } else if added > 0 {
+      dyes.push(load_dye(folder, name)) catch e {
+        reason = match e {
+          Mistake(mistake) => mistake.message
+          io.Error(error) => "{error.unquoted()}"
+        }
+
+        skipped.push("{name} was skipped: {system.unquoted_line(reason)}")
+      }
+    }
+  }
+
+  named: List<Place> = names.map(place => place.map(name => {
     dyes.find_where(dye => dye.name == name) else panic("every dye that's named was read")
   }))
 
-  Offer { dyes, channels, places }
+  Offer { dyes, channels, named, added, skipped }
 }
 
 // Fails if saving to `path` could replace a file that the staff keep.

@@ -1,4 +1,4 @@
-// spectra FOLDER DYE[/DYE]... [-o FILE]
+// spectra FOLDER DYE[/DYE]... [--add N] [-o FILE]
 //
 // The chart goes to standard output or the file, and a summary to standard error.
 import cli
@@ -13,10 +13,13 @@ import ./reports { Report }
 import ./sheets { Mistake }
 import ./signals { MinShare, MinSignal }
 
+type PlaceCount = Int where it >= 1
+
 // Assigns fluorescent dyes to a microscope's channels, and charts their spectra and leaks as SVG.
 data Options {
   folder: cli.File,           // the folder with channels.csv, filters/ and dyes/
   dyes: List<Text>,           // a dye in the sample, or alternatives to pick from, as in Cy3/Cy5
+  add: PlaceCount?,           // how many more dyes to pick, from all that are on offer
   out: cli.File?,             // where to save the chart, in place of printing it
   limit: Limit = 5,           // the percentage of cross-talk above which it's a leak
   min_signal: MinSignal = 1,  // the percentage of a dye's light that its channel has to see
@@ -26,13 +29,14 @@ data Options {
 Options is cli.Cli {
   folder as "FOLDER",
   dyes as "DYE",
+  add as "--add N",
   out as "-o --out",
   limit as "--limit PERCENT",
   min_signal as "--min-signal PERCENT",
   min_share as "--min-share PERCENT"
 }
 
-fn Options.has_choice(self) -> Bool { @dyes.any(dye => dye.contains("/")) }
+fn Options.has_choice(self) -> Bool { @add is not none or @dyes.any(dye => dye.contains("/")) }
 
 type Input = sample(Optics) | offer(Offer)
 
@@ -69,7 +73,7 @@ fn not_written(error: io.Error) -> u8 { stop(3, "the chart wasn't written: {erro
 
 fn load(folder: Path, options: Options) -> Input {
   if options.has_choice() {
-    :offer(facility.load_offer(folder, options.dyes))
+    :offer(facility.load_offer(folder, options.dyes, options.add else 0))
   } else {
     :sample(facility.load(folder, options.dyes))
   }

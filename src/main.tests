@@ -511,3 +511,52 @@ test "a filter's guess counts against a dye unless the summary has it too" with 
     expect summary_of("lab Cy5/EGFP").ends_with("No leaks above 5%.\n{guesses_about("Cy5")}")
   })
 }
+
+test "added places come last, and are filled in the order on offer" with scenarios {
+  with_files(stocked_lab, () => {
+    expect summary_of("lab mCherry --add 2")
+      .starts_with("Picked mCherry, Cy5, EGFP, with a worst cross-talk of 1.7%.\n")
+    any_dye = "AF488/Cy3/Cy5/DAPI/EGFP/mCherry"
+    expect run_command("lab --add 2") == run_command("lab {any_dye} {any_dye}")
+    expect run_command("lab --add 1 Cy3/DAPI") == run_command("lab Cy3/DAPI {any_dye}")
+  })
+}
+
+test "a bad number of places is refused, and one that's too large has no panel" with scenarios {
+  with_files(stocked_lab, () => {
+    for count in ["0", "-1", "1.5", "two", ""] {
+      expect run_command("lab EGFP --add {count}").exit_code == 2
+    }
+
+    expect run_command("lab --add 4").exit_code == 0
+    expect run_command("lab --add 5") == no_panel("4 of 5")
+    expect run_command("lab EGFP --add {Int.max_value()}") == no_panel("4 of 9223372036854775808")
+  })
+}
+
+test "a refused dye is skipped with the usual reason, unless it's named" with scenarios {
+  emission = each<Text?>("nm,value\n700,0\n750,high\n800,0\n", "700,0\n750,\"1\n2\"\n", none)
+  with_files(stocked_lab, () => {
+    before = summary_of("lab EGFP --add 1")
+    write_file("lab/dyes/Cy7/absorption.csv", "300,0\n540,0\n561,10\n600,40\n645,100\n680,0\n900,0")
+    if emission is some(text) { write_file("lab/dyes/Cy7/emission.csv", text) }
+
+    alone = run_command("lab Cy7")
+    expect alone.exit_code == 2 and alone.stderr.contains("emission.csv")
+    expect run_command("lab EGFP Cy5/Cy7") == alone and run_command("lab Cy5/Cy7 --add 1") == alone
+
+    warning = alone.stderr.replace("spectra: ", "Warning: Cy7 was skipped: ")
+    expect summary_of("lab EGFP --add 1") == before + warning
+    expect run_command("lab --add 5") == no_panel("4 of 5", warning)
+    expect not summary_of("lab EGFP Cy3/Cy5").contains("Cy7")
+  })
+}
+
+test "with no dye to add and no light through the filters, there's just no panel" with scenarios {
+  files: List<(Text, Text)> = [
+    ("lab/channels.csv", "channel,lasers,filters\nDark,488,dark\n"),
+    ("lab/filters/dark.csv", "400,0\n900,0\n"),
+    ("lab/dyes/notes.txt", "None yet."),
+  ]
+  with_files(files, () => { expect run_command("lab --add 1") == no_panel("0 of 1") })
+}

@@ -3,6 +3,7 @@ import ./facility { Offer }
 import ./leaks { Limit }
 import ./optics { Optics }
 import ./panels { Panel }
+import ./places { Place }
 import ./reports { Report }
 import ./signals { MinShare, MinSignal, Signals }
 
@@ -27,9 +28,10 @@ pub fn pick(
     min_share,
   }
 
-  ranking = panels.rank(offer.places, estimates, limit, steps) catch e {
+  ranking = panels.rank(places_of(offer), estimates, limit, steps) catch e {
+    wanted = i128(offer.named.size) + offer.added
     fail NothingToPick {
-      message: "no panel gives every dye a channel: at most {e.filled} of {offer.places.size} get one",
+      message: "no panel gives every dye a channel: at most {e.filled} of {wanted} get one",
       warnings: choice_warnings(offer, picked: [], given: []),
     }
   }
@@ -43,6 +45,12 @@ pub fn pick(
 
   report.add_choice(preface(offer, ranking.panels), warnings)
   report
+}
+
+fn places_of(offer: Offer) -> List<Place> {
+  // One place more than there are channels already rules out a panel, and no more could be filled.
+  added = min(offer.added, offer.channels.size + 1)
+  offer.named + List.filled(added, List.filled_by(offer.dyes.size, dye => Size(dye)))
 }
 
 fn optics_of(offer: Offer, dyes: [Size]) -> Optics {
@@ -62,7 +70,7 @@ fn describe(offer: Offer, panel: Panel) -> Text {
 
 // The warnings about the dyes that weren't picked. `given` are those that the summary already has.
 fn choice_warnings(offer: Offer, picked: [Size], given: [Text]) -> List<Text> {
-  var guessed = List<Text>(), warnings = List<Text>()
+  var guessed = List<Text>(), warnings = copy offer.skipped
   for at, dye in offer.dyes {
     if not picked.has(at) and optics_of(offer, [at]).warnings().any(each => not given.has(each)) {
       guessed.push(dye.name)
