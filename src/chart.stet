@@ -11,13 +11,14 @@ const margin = 32.0
 
 pub fn svg(report: Report) -> Text {
   span = overlay.shown_span(report.optics)
-  var blocks: List<Block> = [
-    title(report),
+  var blocks: List<Block> = [title(report)]
+  if not report.preface.is_empty() { blocks.push(tables.panels(report)) }
+  blocks.append([
     overlay.absorption(report, span),
     overlay.emission(report, span),
     detectors.close_ups(report, span),
     tables.crosstalk(report),
-  ]
+  ])
   blocks.append(tables.lists(report))
   page = stacked(blocks, 24.0)
   (width, height) = (px(page.width + 2.0 * margin), px(page.height + 2.0 * margin))

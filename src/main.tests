@@ -560,3 +560,51 @@ test "with no dye to add and no light through the filters, there's just no panel
   ]
   with_files(files, () => { expect run_command("lab --add 1") == no_panel("0 of 1") })
 }
+
+test "the chart lists the panels under its title, and draws only the picked dyes" with scenarios {
+  with_files(stocked_lab, () => {
+    svg = run_command("lab DAPI Cy5/AF488/Cy3 Cy5/AF488/Cy3").stdout
+    (top, some(rest)) = svg.cut_text("Absorption and lasers") else panic("there's a first plot")
+    expect pictures.words_in(top.cut_text(`class="title"`).1 else "", "panel")
+      == "Picked DAPI, Cy5, AF488, with a worst cross-talk of 0.0%. Next best: "
+        + "DAPI, Cy5, Cy3, with a worst cross-talk of 0.1%. "
+        + "DAPI, AF488, Cy3, with a worst cross-talk of 7.6%."
+    expect rest.contains("AF488") and not rest.contains("Cy3")
+  })
+}
+
+fn warnings_in(summary: Str) -> List<Text> {
+  summary.lines().filter_map(line => line.strip_prefix("Warning: ").map(rest => Text(rest)))
+}
+
+test "picking gives what naming the picked dyes does, and names those that lost on a guess" (
+  seed: u32,
+) with scenarios {
+  generated = Lab.generate(seed)
+  added = each(1, 2)
+  with_files(generated.files(curve => curve.csv()).map((path, text) => (path, text)), () => {
+    result = run_command("lab --add {added}")
+    if result.exit_code == 1 { return }
+    first_line = result.stderr.lines()[0].strip_prefix("Picked ") else panic("{result.stderr}")
+    picked = first_line.cut_text(", with").0.replace(",", "")
+    named = run_command("lab {picked}")
+    expect named.stderr.count(" goes in ") == added
+
+    guessed = generated.dyes.filter(dye => {
+      alone = Lab { dyes: [dye], channels: generated.channels }
+      not picked.contains(dye.name)
+        and alone.warnings().any(warning => not warnings_in(named.stderr).has(warning))
+    })
+
+    more = if guessed.is_empty() {
+      ""
+    } else {
+      guesses_about(guessed.map(dye => dye.name).join(", "))
+    }
+
+    preface = result.stderr.strip_suffix(named.stderr + more) else panic("{result.stderr}")
+    expect pictures.words_in(result.stdout, "panel") == preface.words().list().join(" ")
+    expect pictures.words_in(result.stdout, "warning") == warnings_in(result.stderr).join(" ")
+    expect Picture.read(result.stdout) == Picture.read(named.stdout)
+  })
+}

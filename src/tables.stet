@@ -1,4 +1,4 @@
-// The table of cross-talk, and the lists below it.
+// The table of cross-talk, and the lists above and below it.
 import markup
 import unicode/wrapping
 import ./drawing { Block, heading, line_height, moved, page_width, px, stacked, text_width }
@@ -96,6 +96,11 @@ fn drawn(cell: Cell, width: F64) -> Html {
   """
     <g class="cell {cell.look.name}-cell"><rect x="2" width="{px(width - 2.0)}" height="{row_height - 2.0}" rx="3"/><text x="{px(width / 2.0)}" y="18">{cell.text}</text></g>
     """
+}
+
+// The panel that was picked, and the next best.
+pub fn panels(report: Report) -> Block {
+  stacked(report.preface.map(line => paragraph(line, "panel")), 3.0)
 }
 
 // The dyes that were left out, the leaks and the warnings.
