@@ -85,7 +85,7 @@ fn brightest(signals: Signals) -> Assignment {
 }
 
 // Grows by 1 each time that a signal drops by 0.1%, so the least sum is the largest product.
-fn dimness(signal: Signal) -> Int {
+pub fn dimness(signal: Signal) -> Int {
   require signal > 0
 
   ((F64(Int.max_value()) / F64(signal)).ln() * 1000.0).round().to_int()
@@ -96,8 +96,16 @@ fn dimness(signal: Signal) -> Int {
 pub data Cost { excess: Int = 0, dimness: Int = 0 }
 pub Cost is Ordered
 
-fn Cost.plus(self, other: Cost) -> Cost {
+pub fn Cost.plus(self, other: Cost) -> Cost {
   Cost { excess: @excess + other.excess, dimness: @dimness + other.dimness }
+}
+
+pub fn Cost.minus(self, other: Cost) -> Cost {
+  Cost { excess: @excess - other.excess, dimness: @dimness - other.dimness }
+}
+
+pub fn excess(signal: Signal, reference: Signal, limit: Limit) -> Int {
+  max((leaks.crosstalk(signal, reference) - limit).units, 0)
 }
 
 data Choice { own: Size?, cost: Cost }
@@ -185,6 +193,5 @@ fn Search.added_cost(self, dye: Size, own: Size?, decided: Size) -> Cost {
 }
 
 fn Search.excess(self, dye: Size, own: Size?, channel: Size) -> Int {
-  percent = leaks.crosstalk(@signals.by_dye[dye][channel], leaks.reference(@signals, dye, own))
-  max((percent - @limit).units, 0)
+  excess(@signals.by_dye[dye][channel], leaks.reference(@signals, dye, own), @limit)
 }
