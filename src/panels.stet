@@ -1,5 +1,6 @@
 // Finds the best panels: a different dye in each place, and a channel for every one.
 import ./assignments { Assignment }
+import ./bounds { Bound, Bounds }
 import ./leaks { Limit }
 import ./places as placing { Place }
 import ./planning { Cost }
@@ -17,8 +18,9 @@ pub data NoPanel { filled: Size }
 // The best panel and three more.
 const most_panels = 4
 
-// A few seconds' work, in steps that are about as long as those of `planning`.
-pub const default_steps = 400_000_000
+// A few seconds' work, in steps that take about a third as long as those of `planning`. Counting
+// them, and not the time, makes every run stop in the same place.
+pub const default_steps = 1_000_000_000
 
 // Ranks panels by what their assignments cost, and then by the order of the alternatives.
 pub fn rank(
@@ -31,68 +33,122 @@ pub fn rank(
   start = placing.fill(places, signals)
   if start.size < places.size { fail NoPanel { filled: start.size } }
 
+  bounds = Bounds.new(signals, limit, places.size)
+  open = List.filled_by(places.size, at => Open {
+    at,
+    candidates: places[at].filter_map(dye => Candidate { dye, share: try bounds.shares[dye] }),
+  })
+
   var search = Search {
     places,
     rank_of: places.map(place => List.filled_by(signals.dye_count(), dye => place.find(dye))),
     signals,
     limit,
+    bounds,
     current: start,
     steps_left: steps,
   }
 
   search.consider(placing.settled(places, start))
-  search.explore(List.filled_by(places.size, at => Open { at, dyes: places[at] })) catch _ {
+  search.explore(open, bounds.base) catch _ {
     return Ranking { panels: search.best, is_best: false }
   }
 
   Ranking { panels: search.best, is_best: search.has_best_plans or search.best.size == 1 }
 }
 
-// A place that hasn't been decided, and the dyes that may still fill it.
-data Open { at: Size, dyes: List<Size> }
+// `share` is what the dye would add to the bound, with its clashes with the dyes that are decided.
+data Candidate { dye: Size, share: Bound }
+
+// A place that hasn't been decided, and what may still fill it, in the order that it was written.
+data Open { at: Size, candidates: List<Candidate> }
+
+fn Open.least(self) -> Bound {
+  var least = @candidates[0].share
+  for candidate in @candidates { least = least.lesser(candidate.share) }
+  least
+}
 
 type OutOfSteps {}
 
-// This chooses only the dyes, and leaves their channels to `planning`. So a panel is judged by the
-// very assignment that naming its dyes gives.
+// A branch-and-bound search. It chooses only the dyes, and leaves their channels to `planning`, so
+// a panel is judged by the very assignment that naming its dyes gives.
 type Search {
   places: [Place],
   rank_of: List<List<Size?>>,  // by place and then by dye
   signals: read Signals,
   limit: Limit,
+  bounds: read Bounds,
   current: List<Size>,
   best: List<Panel> = [],
   has_best_plans: Bool = true,
   steps_left: Int,
 }
 
-// Tries the ways to fill the open places. The others have their dyes in `current`.
-fn Search.explore(edit self, open: [Open]) {
-  next = open.min_by(place => place.dyes.size) else {
-    // The same dyes may get here in other places too.
-    if not @is_listed(@current) and placing.settled(@places, @current) == @current {
-      @spend(@places.size * @places.sum(place => place.size))
-      @consider(copy @current)
-    }
-
-    return
+// Tries the ways to fill the open places. The others have their dyes in `current`, and those add up
+// to `so_far`.
+fn Search.explore(edit self, open: [Open], so_far: Bound) {
+  var least = so_far
+  for place in open {
+    first = place.candidates.first() else return
+    @current[place.at] = first.dye
+    least = least.plus(place.least())
   }
 
-  if Set.of(open.flat_map(place => place.dyes)).size < open.size { return }
-  for dye in next.dyes {
-    @current[next.at] = dye
-    @explore(@narrowed(open, next.at, dye))
+  // With its first candidate in each open place, `current` wins any tie that a panel here could.
+  if @is_beaten(least.cost()) { return }
+  next = open.min_by(place => place.candidates.size) else return @try_current()
+  if not has_enough_dyes(open) { return }
+
+  rest = open.filter(place => place.at != next.at)
+  var without_next = so_far
+  for place in rest { without_next = without_next.plus(place.least()) }
+  for candidate in next.candidates.sorted_by(each => without_next.plus(each.share).cost()) {
+    if @last_listed() is some(last) and without_next.plus(candidate.share).cost() > last.cost {
+      break
+    }
+
+    @current[next.at] = candidate.dye
+    @explore(
+      rest.map(place => @narrowed(place, next.at, candidate.dye)),
+      so_far.plus(candidate.share),
+    )
   }
 }
 
-// What's still open once `dye` has filled the place `at`.
-fn Search.narrowed(edit self, open: [Open], at: Size, dye: Size) -> List<Open> {
-  @spend(open.sum(place => 20 + place.dyes.size))
-  open.filter_map(place => {
-    if place.at == at { return none }
-    dyes = place.dyes.filter(other => other != dye and not @would_swap(at, dye, place.at, other))
-    Open { at: place.at, dyes }
-  })
+// The panel that another has to beat to be listed, if there's no room for more.
+fn Search.last_listed(self) -> read Panel? { @best.get(most_panels - 1) }
+
+fn Search.is_beaten(self, cost: Cost) -> Bool {
+  last = @last_listed() else return false
+  cost > last.cost or (cost == last.cost and placing.ranks(@places, @current) >= last.ranks)
+}
+
+fn Search.try_current(edit self) {
+  if @is_listed(@current) { return }
+  @spend(@places.size * @places.sum(place => place.size))
+
+  // The same dyes may get here in other places too.
+  if placing.settled(@places, @current) == @current { @consider(copy @current) }
+}
+
+fn has_enough_dyes(open: [Open]) -> Bool {
+  open.all(place => place.candidates.size >= open.size)
+    or Set.of(open.flat_map(place => place.candidates.map(each => each.dye))).size >= open.size
+}
+
+// What may still fill a place once `dye` has filled the one at `at`.
+fn Search.narrowed(edit self, place: Open, at: Size, dye: Size) -> Open {
+  var candidates = List<Candidate>(), steps = 20
+  for other in place.candidates {
+    steps += 4 + @bounds.clash_steps(dye, other.dye)
+    if other.dye == dye or @would_swap(at, dye, place.at, other.dye) { continue }
+    clash = @bounds.clash(dye, other.dye) else continue
+    candidates.push(Candidate { dye: other.dye, share: other.share.plus(clash) })
+  }
+
+  @spend(steps)
+  Open { at: place.at, candidates }
 }
 
 // Whether two dyes could change places, and the earlier place would rather that they did.
@@ -114,7 +170,7 @@ fn Search.is_listed(self, dyes: [Size]) -> Bool { @best.any(panel => panel.dyes 
 fn Search.consider(edit self, dyes: [Size]) {
   sample = @signals.of_dyes(dyes)
   plan = planning.plan(sample, @limit)
-  @steps_left -= plan.steps_taken + dyes.size * dyes.size * sample.channel_count
+  @steps_left -= 3 * plan.steps_taken + dyes.size * dyes.size * sample.channel_count
   if plan.assignment.left_out_count() > 0 { return }
   if not plan.is_best { @has_best_plans = false }
 
