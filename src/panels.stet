@@ -50,9 +50,7 @@ pub fn rank(
   }
 
   search.consider(placing.settled(places, start))
-  search.explore(open, bounds.base) catch _ {
-    return Ranking { panels: search.best, is_best: false }
-  }
+  search.run(open) catch _ { return Ranking { panels: search.best, is_best: false } }
 
   Ranking { panels: search.best, is_best: search.has_best_plans or search.best.size == 1 }
 }
@@ -85,6 +83,23 @@ type Search {
   steps_left: Int,
 }
 
+fn Search.run(edit self, open: [Open]) {
+  @try_greedy(open)
+  @explore(open, @bounds.base)
+}
+
+// Gives each place in turn its cheapest dye. That's a fair answer if the search stops early, which
+// `explore` may not have by then, since it tries twin places' dyes only in their written order.
+fn Search.try_greedy(edit self, open: [Open]) {
+  next = open.min_by(place => place.candidates.size)
+    else return @consider(placing.settled(@places, @current))
+
+  chosen = next.candidates.min_by(candidate => candidate.share.cost()) else return
+  @current[next.at] = chosen.dye
+  rest = open.filter(place => place.at != next.at)
+  @try_greedy(rest.map(place => @beside(place, chosen.dye)))
+}
+
 // Tries the ways to fill the open places. The others have their dyes in `current`, and those add up
 // to `so_far`.
 fn Search.explore(edit self, open: [Open], so_far: Bound) {
@@ -110,7 +125,7 @@ fn Search.explore(edit self, open: [Open], so_far: Bound) {
 
     @current[next.at] = candidate.dye
     @explore(
-      rest.map(place => @narrowed(place, next.at, candidate.dye)),
+      rest.map(place => @beside(@in_order(place, next.at, candidate.dye), candidate.dye)),
       so_far.plus(candidate.share),
     )
   }
@@ -125,7 +140,6 @@ fn Search.is_beaten(self, cost: Cost) -> Bool {
 }
 
 fn Search.try_current(edit self) {
-  if @is_listed(@current) { return }
   @spend(@places.size * @places.sum(place => place.size))
 
   // The same dyes may get here in other places too.
@@ -137,17 +151,24 @@ fn has_enough_dyes(open: [Open]) -> Bool {
     or Set.of(open.flat_map(place => place.candidates.map(each => each.dye))).size >= open.size
 }
 
-// What may still fill a place once `dye` has filled the one at `at`.
-fn Search.narrowed(edit self, place: Open, at: Size, dye: Size) -> Open {
+// What may still fill a place once `dye` is in the panel.
+fn Search.beside(edit self, place: Open, dye: Size) -> Open {
   var candidates = List<Candidate>(), steps = 20
   for other in place.candidates {
     steps += 4 + @bounds.clash_steps(dye, other.dye)
-    if other.dye == dye or @would_swap(at, dye, place.at, other.dye) { continue }
+    if other.dye == dye { continue }
     clash = @bounds.clash(dye, other.dye) else continue
     candidates.push(Candidate { dye: other.dye, share: other.share.plus(clash) })
   }
 
   @spend(steps)
+  Open { at: place.at, candidates }
+}
+
+// Leaves out the candidates that would change places with `dye`, which has filled the one at `at`.
+fn Search.in_order(edit self, place: Open, at: Size, dye: Size) -> Open {
+  @spend(20 + 2 * place.candidates.size)
+  candidates = place.candidates.filter(other => not @would_swap(at, dye, place.at, other.dye))
   Open { at: place.at, candidates }
 }
 
@@ -168,6 +189,7 @@ fn Search.is_listed(self, dyes: [Size]) -> Bool { @best.any(panel => panel.dyes 
 
 // Lists the dyes if they're a panel, and among the best so far.
 fn Search.consider(edit self, dyes: [Size]) {
+  if @is_listed(dyes) { return }
   sample = @signals.of_dyes(dyes)
   plan = planning.plan(sample, @limit)
   @steps_left -= 3 * plan.steps_taken + dyes.size * dyes.size * sample.channel_count

@@ -71,6 +71,10 @@ def check_too_many():
     dyes, summary = pick("spectral", 10)
     assert summary.endswith(TOO_MANY) and run("spectral", "--add", "10") == summary, summary
 
+    # The dyes are still spread out, and not bunched at one end of those on offer.
+    numbers = [int(dye[1:]) for dye in dyes]
+    assert all(after - before > 1 for before, after in zip(numbers, numbers[1:])), summary
+
 
 check_five_channels()
 check_too_many()
