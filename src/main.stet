@@ -49,6 +49,7 @@ claim before io.save_or_print(out, _) {
     any facility.check_output(checked, output) returned _ {
       identical(output, path)
         and every facility.load(folder, _) returned _ { identical(folder, checked) }
+        and every facility.load_offer(folder, _, _) returned _ { identical(folder, checked) }
     }
   }
 }
@@ -59,9 +60,18 @@ claim before Report.new(optics, limit, min_signal, min_share) {
     limit == options.limit
       and min_signal == options.min_signal
       and min_share == options.min_share
-      and any facility.load(_, dyes) returned loaded {
+      and (options.has_choice() or any facility.load(_, dyes) returned loaded {
         dyes == options.dyes and identical(loaded, optics)
-      }
+      })
+  }
+}
+
+// If there's a choice, it's among what was read for the places on the command line.
+claim before picking.pick(offer, _, _, _, _) {
+  any cli.read<Options>(_, _, _, _, _) returned options {
+    any facility.load_offer(_, arguments, added) returned loaded {
+      arguments == options.dyes and added == (options.add else 0) and identical(loaded, offer)
+    }
   }
 }
 

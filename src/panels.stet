@@ -22,6 +22,14 @@ const most_panels = 4
 // them, and not the time, makes every run stop in the same place.
 pub const default_steps = 1_000_000_000
 
+// Whether its dyes fill the places and, when they're named, all get a channel, at its cost.
+spec fn is_panel(panel: Panel, places: [Place], signals: Signals, limit: Limit) -> Bool {
+  plan = planning.plan(signals.of_dyes(panel.dyes), limit)
+  placing.are_filled(places, panel.dyes)
+    and not plan.assignment.channel_of.has(none)
+    and panel.cost == plan.cost
+}
+
 // Ranks panels by what their assignments cost, and then by the order of the alternatives.
 pub fn rank(
   places: [Place],
@@ -29,6 +37,10 @@ pub fn rank(
   limit: Limit,
   steps: Int = default_steps,
 ) -> Ranking {
+  claim if succeeds {
+    every panel in result.panels { is_panel(panel, places, signals, limit) }
+  }
+
   // This takes no search, so there's a panel however soon that stops.
   start = placing.fill(places, signals)
   if start.size < places.size { fail NoPanel { filled: start.size } }
@@ -82,6 +94,7 @@ type Search {
   has_best_plans: Bool = true,
   steps_left: Int,
 }
+  claim every panel in @best { is_panel(panel, @places, @signals, @limit) }
 
 fn Search.run(edit self, open: [Open]) {
   @try_greedy(open)
@@ -189,6 +202,8 @@ fn Search.is_listed(self, dyes: [Size]) -> Bool { @best.any(panel => panel.dyes 
 
 // Lists the dyes if they're a panel, and among the best so far.
 fn Search.consider(edit self, dyes: [Size]) {
+  require placing.are_filled(@places, dyes)
+
   if @is_listed(dyes) { return }
   sample = @signals.of_dyes(dyes)
   plan = planning.plan(sample, @limit)

@@ -10,6 +10,17 @@ import ./signals { MinShare, MinSignal, Signals }
 // There's no panel, and so no report to put the warnings in.
 pub data NothingToPick { message: Text, warnings: List<Text> }
 
+const too_many = "There were too many panels to try them all. Another may be better."
+
+spec fn adds_to(report: Report, named: Report) -> Bool {
+  identical(report.optics, named.optics)
+    and report.signals == named.signals
+    and report.assignment == named.assignment
+    and report.limit == named.limit
+    and report.leaks == named.leaks
+    and report.warnings.starts_with(named.warnings)
+}
+
 // Returns the report on the best panel's dyes.
 pub fn pick(
   offer: Offer,
@@ -18,6 +29,23 @@ pub fn pick(
   min_share: MinShare,
   steps: Int = panels.default_steps,
 ) -> Report {
+  // It's the report that naming the best panel's dyes gives, with a preface and more warnings.
+  claim if succeeds {
+    any panels.rank(_, _, _, _) returned ranking {
+      any optics_of(_, dyes) returned optics {
+        dyes == ranking.panels[0].dyes
+          and adds_to(result, Report.new(optics, limit, min_signal, min_share))
+      }
+    }
+  }
+
+  // A search that stopped early is warned of.
+  claim if succeeds {
+    every panels.rank(_, _, _, _) returned ranking {
+      ranking.is_best or result.warnings.last() == too_many
+    }
+  }
+
   // A dye's signals don't depend on what else is in the sample.
   estimates = Signals {
     by_dye: List.filled_by(offer.dyes.size, dye => {
@@ -39,9 +67,7 @@ pub fn pick(
   picked = ranking.panels[0].dyes
   var report = Report.new(optics_of(offer, picked), limit, min_signal, min_share)
   var warnings = choice_warnings(offer, picked, report.warnings)
-  if not ranking.is_best {
-    warnings.push("There were too many panels to try them all. Another may be better.")
-  }
+  if not ranking.is_best { warnings.push(too_many) }
 
   report.add_choice(preface(offer, ranking.panels), warnings)
   report
@@ -54,6 +80,9 @@ fn places_of(offer: Offer) -> List<Place> {
 }
 
 fn optics_of(offer: Offer, dyes: [Size]) -> Optics {
+  claim result.dyes.size == dyes.size and result.channels.size == offer.channels.size
+  claim every at, dye in dyes { result.dyes[at].name == offer.dyes[dye].name }
+
   Optics.new(dyes.map(dye => offer.dyes[dye]), offer.channels)
 }
 

@@ -5,6 +5,12 @@ import ./signals { Signals }
 // The dyes that may fill a place, in the order that they were written.
 pub type Place = List<Size>
 
+// Whether each place has one of its alternatives, and no dye is in two.
+pub fn are_filled(places: [Place], dyes: [Size]) -> Bool {
+  dyes.size == places.size
+    and every at, dye in dyes { places[at].has(dye) and not dyes[..at].has(dye) }
+}
+
 // Fills as many places as can be filled at once, with different dyes that can each have a channel
 // that suits them. Returns the dyes in place order.
 pub fn fill(places: [Place], signals: Signals) -> List<Size> {

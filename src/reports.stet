@@ -49,6 +49,12 @@ pub fn Report.new(
 }
 
 pub fn Report.add_choice(edit self, take preface: List<Text>, warnings: [Text]) {
+  claim identical(self, Report {
+    ..old self,
+    preface: old preface,
+    warnings: old @warnings + warnings,
+  })
+
   @preface = preface
   @warnings.extend(warnings)
 }
@@ -105,6 +111,7 @@ pub fn Report.summary(self) -> Text {
 
 // The report for a terminal.
 pub fn Report.lines(self) -> List<Text> {
+  claim result.starts_with(@preface)
   claim every dye in 0..@optics.dyes.size { result.has(@describe_dye(dye)) }
   claim every leak in @leaks { result.has("  {@describe_leak(leak)}") }
   claim every warning in @warnings { result.has("Warning: {warning}") }
