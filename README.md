@@ -2,7 +2,7 @@
 
 Estimates what each of a microscope's detectors sees of a set of fluorescent dyes, gives each dye a
 channel, and draws an SVG: the spectra in wavelength colors, the leaks hatched, a close-up of each
-detector, and a table of cross-talk.
+detector, and a table of cross-talk. It can also pick the dyes.
 
     stet build -o spectra
     ./spectra example DAPI EGFP Cy3 mCherry Cy5 -o chart.svg
@@ -25,8 +25,34 @@ It prints a summary to standard error, and without `-o` it prints the chart to s
 - `--min-share 30` is the least percentage of a dye's brightest signal that its own channel may
   have, from 0 to 100 with at most one decimal. It's 50 by default.
 - With no dyes named, as in `./spectra example`, it says which there are.
-- It exits with 0 if it made a chart, whatever leaks, with 2 for bad input, and with 3 if it couldn't
-  write the chart.
+- It exits with 0 if it made a chart, whatever leaks, with 1 if there's no panel to pick, with 2 for
+  bad input, and with 3 if it couldn't write the chart.
+
+## Picking the dyes
+Each dye argument is a **place**: one dye, or alternatives joined by `/`. `--add N` adds N places
+that any dye on offer may fill, and then none need be named.
+
+    ./spectra example DAPI Cy3/mCherry --add 1 -o chart.svg
+
+A **panel** has a different dye in each place, and gives every one a channel that suits it. The
+summary and the chart begin with the best panel and up to three more, and go on as if its dyes had
+been named. The worst cross-talk is the largest into a channel that the panel uses.
+
+    Picked DAPI, mCherry, EGFP, with a worst cross-talk of 0.1%.
+    Next best:
+      DAPI, mCherry, Cy5, with a worst cross-talk of 1.0%.
+      DAPI, Cy3, EGFP, with a worst cross-talk of 1.5%.
+      DAPI, Cy3, Cy5, with a worst cross-talk of 0.0%.
+
+Panels are ranked as assignments are, so among those with no leak the brightest wins. Ties, and who
+takes which place, go to the alternative that's written first, in earlier places first. Added places
+come last, and go by the order on offer. If there's no panel, it says how many places can be filled
+at once.
+
+Three warnings may follow the usual ones, and the first two are printed even with no panel:
+1. A dye that only `--add` brought in was skipped, because its files were refused.
+2. Some dyes that weren't picked would, charted alone, get a warning that this summary lacks.
+3. The search stopped early, so another panel may be better.
 
 ## The folder that staff keep
 The curves in example/ are made up, and show the layout.
@@ -71,6 +97,8 @@ channels that are used, and then the brightest.
 - `-o` may be a link, and one that's changed while the program runs isn't noticed.
 - With many overlapping dyes and channels, the search may stop early, with a warning. Its answer may
   then depend on the order in which the dyes are named.
+- The search for a panel stops after a few seconds' work, in the same place on every run. Five of 60
+  dyes on five ordinary channels take a tenth of a second. Five of 120 on eight can be too many.
 
 ## What's proved, and what's tested
 The proofs are about runs that finish. They don't rule out a crash, and they stop at the report: how
@@ -96,6 +124,12 @@ Proved:
   channel that are above the limit. Each has the right percentage, and a line in the summary. A dye
   that's brighter in a wrong channel than in its own is always among them. That no leak is listed
   twice is only tested, and so is the minimum that a dye with no channel is measured against.
+- **Panels.** Each panel that's listed has one of its alternatives in each place and no dye twice,
+  and its assignment gives every dye a channel. The first two hold because they're checked on every
+  call. The report is the one that the first panel's dyes give, with a preface and perhaps more
+  warnings, and one of those says so if the search reports that it stopped early. That a panel is
+  found, and that it's the best, are only tested. So are reading the places from the command line,
+  and that the search sees the same signals and limits as the report.
 - **Saving.** Saving the chart is the only change that the program makes to any file, and its path
   has first passed the check against the folder that was read. That this check recognizes a
   measurement is only tested.
@@ -114,4 +148,9 @@ Only tested, mostly on generated microscopes:
 - The assignment is the best one, against trying them all for up to five dyes and five channels,
   with several minimum signals and shares. As many dyes as possible get a channel that suits them,
   for up to 14 of each.
+- The panels are the best four, in order and with the right worst cross-talk, against trying them
+  all for up to seven dyes, four places and five channels. So is the count when there's no panel.
+  A search that's stopped early still gives one.
+- Picking prints and draws what naming the picked dyes does, and names exactly the dyes that were
+  skipped or that lost on a guess.
 - Reading the files, and never saving the chart over one of them, even through a link or `..`.
