@@ -126,10 +126,10 @@ Proved:
   twice is only tested, and so is the minimum that a dye with no channel is measured against.
 - **Panels.** Each panel that's listed has one of its alternatives in each place and no dye twice,
   and its assignment gives every dye a channel. The first two hold because they're checked on every
-  call. The report is the one that the first panel's dyes give, with a preface and perhaps more
-  warnings, and one of those says so if the search reports that it stopped early. That a panel is
-  found, and that it's the best, are only tested. So are reading the places from the command line,
-  and that the search sees the same signals and limits as the report.
+  call. The report is the one that the first panel's dyes give, plus the list of panels and
+  perhaps more warnings. If the search says that it stopped early, that's one of them. That a panel
+  is found, and that it's the best, are only tested. So are reading the places from the command
+  line, and that the search sees the same signals and limits as the report.
 - **Saving.** Saving the chart is the only change that the program makes to any file, and its path
   has first passed the check against the folder that was read. That this check recognizes a
   measurement is only tested.

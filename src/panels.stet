@@ -61,6 +61,7 @@ pub fn rank(
     steps_left: steps,
   }
 
+  // allow(slow-guard): planning the dyes' channels takes longer than checking their places.
   search.consider(placing.settled(places, start))
   search.run(open) catch _ { return Ranking { panels: search.best, is_best: false } }
 
@@ -104,8 +105,11 @@ fn Search.run(edit self, open: [Open]) {
 // Gives each place in turn its cheapest dye. That's a fair answer if the search stops early, which
 // `explore` may not have by then, since it tries twin places' dyes only in their written order.
 fn Search.try_greedy(edit self, open: [Open]) {
-  next = open.min_by(place => place.candidates.size)
-    else return @consider(placing.settled(@places, @current))
+  next = open.min_by(place => place.candidates.size) else {
+    // allow(slow-guard): this happens once.
+    @consider(placing.settled(@places, @current))
+    return
+  }
 
   chosen = next.candidates.min_by(candidate => candidate.share.cost()) else return
   @current[next.at] = chosen.dye
@@ -156,7 +160,10 @@ fn Search.try_current(edit self) {
   @spend(@places.size * @places.sum(place => place.size))
 
   // The same dyes may get here in other places too.
-  if placing.settled(@places, @current) == @current { @consider(copy @current) }
+  if placing.settled(@places, @current) != @current { return }
+
+  // allow(slow-guard): the steps for it have just been counted.
+  @consider(copy @current)
 }
 
 fn has_enough_dyes(open: [Open]) -> Bool {

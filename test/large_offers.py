@@ -75,6 +75,10 @@ def check_too_many():
     numbers = [int(dye[1:]) for dye in dyes]
     assert all(after - before > 1 for before, after in zip(numbers, numbers[1:])), summary
 
+    # There are only two panels here, but neither one's best channels can be found in time.
+    summary = run("spectral", *(f"D{i:02}" for i in range(0, 58, 2)), "D57/D58")
+    assert summary.endswith("Another may leak less.\n" + TOO_MANY), summary
+
 
 check_five_channels()
 check_too_many()
