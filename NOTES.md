@@ -1,7 +1,9 @@
 # Notes
 
 ## Open questions
-None.
+1. Should `--range` be able to hide a leak's shading? Its ticket drops the close-up of a channel with
+   no bar in the range. If none of a leak's light is in the range either, that leak would be shaded
+   nowhere, against rule 3. For now the rule wins, and just such a channel keeps its close-up.
 
 ## Rules that must always hold
 1. Each assigned dye has its own channel, and no channel is used twice.
@@ -16,6 +18,7 @@ None.
    is better.
 9. The picked dyes' channels, leaks and warnings are just what naming those dyes in that order
    gives, plus the warnings about the choice.
+10. Signals, channels, cross-talk and picked dyes come from the whole curves, whatever the range.
 
 ## Other rules that a user would notice
 - Between two samples, a curve is a straight line, however far apart they are. Across a gap it's
@@ -58,3 +61,12 @@ None.
 - Asking for more places than there are dyes or channels isn't bad input. There's just no panel.
 - If there are several panels, and the search for one's channels stops early, that also gets the
   warning of too many panels.
+- The numbers in `--range` are digits alone, with no sign, point or space.
+- A range doesn't extend any curve. Where there's neither a measurement nor a guess that has been
+  warned of, the plot is empty.
+- A bar runs from the first wavelength where its channel passes half of its best to the last. So a
+  range that lies between the two bands of one channel still has that channel's bar and close-up.
+- If any of a leak's light is in the range, that part is shaded, however faint, and the leak keeps
+  no close-up for its channel. A shade or a bar at an edge gets its 2 pixels inside the plot.
+- A zoomed plot's edge is numbered if it falls on one of the axis's round steps.
+- The close-ups that remain keep their size, and move up to fill the gaps.
