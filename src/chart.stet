@@ -1,21 +1,24 @@
 // Puts the parts of the chart on one page.
 import markup
+import ./curves { Span }
 import ./detectors
 import ./drawing { Block, px, stacked }
-import ./overlay
+import ./overlay { View }
 import ./reports { Report }
 import ./tables
 
 const style: Html = embed "style.html"
 const margin = 32.0
 
-pub fn svg(report: Report) -> Text {
+// With a `range`, the two wide plots show just those wavelengths.
+pub fn svg(report: Report, range: Span? = none) -> Text {
   span = overlay.shown_span(report.optics)
+  view = View { span: range else span, is_zoomed: range is not none }
   var blocks: List<Block> = [title(report)]
   if not report.preface.is_empty() { blocks.push(tables.panels(report)) }
   blocks.append([
-    overlay.absorption(report, span),
-    overlay.emission(report, span),
+    overlay.absorption(report, view),
+    overlay.emission(report, view),
     detectors.close_ups(report, span),
     tables.crosstalk(report),
   ])

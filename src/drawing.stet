@@ -41,7 +41,15 @@ pub fn heading(title: Str, note: Str = "") -> Block {
 }
 
 // Maps wavelengths across, and levels from 0 to `top_level` upward. `id` is unique on the page.
-pub data Plot { id: Int, span: Span, width: F64, height: F64, top_level: F64 = 1.0 }
+// A plot that `is_zoomed` has no spare wavelengths at its edges, so anything may be drawn there.
+pub data Plot {
+  id: Int,
+  span: Span,
+  width: F64,
+  height: F64,
+  top_level: F64 = 1.0,
+  is_zoomed: Bool = false,
+}
 
 pub fn Plot.x(self, wavelength: Nanometers) -> F64 {
   px(@width * curves.to_float(wavelength - @span.low) / curves.to_float(@span.high - @span.low))
@@ -63,6 +71,12 @@ pub fn Plot.area(self, trace: [Sample]) -> Text {
 
 const least_size = 2.0
 
+// Where a mark of `least_size` begins, if it stands for the narrower one from `left` to `right`.
+fn Plot.widened_left(self, left: F64, right: F64) -> F64 {
+  centered = (left + right - least_size) / 2.0
+  if @is_zoomed { centered.clamp(0.0, @width - least_size) } else { centered }
+}
+
 // Like `area`, but at least `least_size` high and wide. A faint or narrow one would otherwise be
 // rounded to a line on the axis, among the curves that run along it.
 pub fn Plot.visible_area(self, trace: [Sample]) -> Text {
@@ -70,7 +84,7 @@ pub fn Plot.visible_area(self, trace: [Sample]) -> Text {
   (level, least_level) = (traces.height(trace), @top_level * least_size / @height)
   (left, right) = (@x(first.wavelength), @x(trace[trace.size - 1].wavelength))
   if right - left < least_size {
-    (from, top) = (px((left + right - least_size) / 2.0), @y(max(level, least_level)))
+    (from, top) = (px(@widened_left(left, right)), @y(max(level, least_level)))
     to = px(from + least_size)
     return "{from},{@height} {from},{top} {to},{top} {to},{@height}"
   }

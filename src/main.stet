@@ -1,4 +1,4 @@
-// spectra FOLDER DYE[/DYE]... [--add N] [-o FILE]
+// spectra FOLDER DYE[/DYE]... [--add N] [--range LOW-HIGH] [-o FILE]
 //
 // The chart goes to standard output or the file, and a summary to standard error.
 import cli
@@ -9,6 +9,7 @@ import ./facility { Offer }
 import ./leaks { Limit }
 import ./optics { Optics }
 import ./picking
+import ./ranges { Range }
 import ./reports { Report }
 import ./sheets { Mistake }
 import ./signals { MinShare, MinSignal }
@@ -20,6 +21,7 @@ data Options {
   folder: cli.File,           // the folder with channels.csv, filters/ and dyes/
   dyes: List<Text>,           // a dye in the sample, or alternatives to pick from, as in Cy3/Cy5
   add: PlaceCount?,           // how many more dyes to pick, from all that are on offer
+  range: Range?,              // the nanometers to zoom the chart to, as in 490-650
   out: cli.File?,             // where to save the chart, in place of printing it
   limit: Limit = 5,           // the percentage of cross-talk above which it's a leak
   min_signal: MinSignal = 1,  // the percentage of a dye's light that its channel has to see
@@ -30,6 +32,7 @@ Options is cli.Cli {
   folder as "FOLDER",
   dyes as "DYE",
   add as "--add N",
+  range as "--range LOW-HIGH",
   out as "-o --out",
   limit as "--limit PERCENT",
   min_signal as "--min-signal PERCENT",
@@ -118,7 +121,8 @@ fn main() -> u8 {
   }
 
   for line in report.lines() { io.print_error(line) }
-  io.save_or_print(out, add => add(chart.svg(report))) catch e { return not_written(e) }
+  range = options.range?.span()
+  io.save_or_print(out, add => add(chart.svg(report, range))) catch e { return not_written(e) }
 
   0
 }

@@ -608,3 +608,33 @@ test "picking gives what naming the picked dyes does, and names those that lost 
     expect Picture.read(result.stdout) == Picture.read(named.stdout)
   })
 }
+
+test "a bad range is refused by name, and there's no chart" with scenarios {
+  range = each("500-519", "650-490", "99-700", "700-10001", "490", "-490-650", "490.5-650", "")
+  with_files(stocked_lab, () => {
+    result = run_command("lab EGFP -o chart.svg --range {range}")
+    expect result.exit_code == 2 and result.stdout == "" and result.stderr.contains("--range")
+    expect read_file("chart.svg") is none
+  })
+}
+
+// The table of cross-talk, and the lists below it.
+fn tables_in(svg: Str) -> Text {
+  rest = svg.cut_text(">Cross-talk<").1 else panic("there's a table")
+  rest.split('<').filter(tag => not tag.starts_with("g transform")).join("<")
+}
+
+test "a range changes nothing in the summary, the table or the lists" (seed: u32) with scenarios {
+  generated = Lab.generate(seed)
+  dyes = each(generated.dyes.map(dye => dye.name).join(" "), "--add 2")
+  with_files(generated.files(curve => curve.csv()).map((path, text) => (path, text)), () => {
+    whole = run_command("lab {dyes}")
+    for range in ["500-530", "100-10000", "2000-3000"] {
+      zoomed = run_command("lab {dyes} --range {range}")
+      expect zoomed.exit_code == whole.exit_code and zoomed.stderr == whole.stderr
+      if whole.exit_code == 1 { continue }
+      expect tables_in(zoomed.stdout) == tables_in(whole.stdout)
+      expect pictures.words_in(zoomed.stdout, "panel") == pictures.words_in(whole.stdout, "panel")
+    }
+  })
+}

@@ -8,8 +8,15 @@ import ./palette
 import ./reports { Report }
 import ./traces
 
-// The wavelengths that the chart shows: every laser and absorption peak, all of every dye's glow,
-// and so of every leak, and the start of each channel's band.
+// The wavelengths across the two plots, and whether they're a range that the visitor chose.
+pub data View { span: Span, is_zoomed: Bool }
+
+fn View.plot(self, id: Int, height: F64, top_level: F64) -> Plot {
+  Plot { id, span: @span, width: page_width, height, top_level, is_zoomed: @is_zoomed }
+}
+
+// The wavelengths that the chart shows unless it's zoomed: every laser and absorption peak, all of
+// every dye's glow, and so of every leak, and the start of each channel's band.
 pub fn shown_span(optics: Optics) -> Span {
   var span = optics.laser_span
   for dye in optics.dyes {
@@ -30,8 +37,8 @@ pub fn band_of(channel: Channel, within: Span) -> Span? {
 
 pub fn dye_color(dye: Dye) -> Text { palette.hex_of(dye.emission.peak()) }
 
-pub fn absorption(report: Report, span: Span) -> Block {
-  plot = Plot { id: 0, span, width: page_width, height: 150.0, top_level: 1.04 }
+pub fn absorption(report: Report, view: View) -> Block {
+  plot = view.plot(id: 0, height: 150.0, top_level: 1.04)
   var parts: List<Html> = [plot.frame()], names = List<Label>()
   for dye in report.optics.dyes {
     parts.push(spectrum(plot, dye, dye.absorption, 0.22))
@@ -40,6 +47,7 @@ pub fn absorption(report: Report, span: Span) -> Block {
 
   var lasers = List<Label>()
   for laser in Set.of(report.optics.channels.flat_map(channel => channel.lasers)) {
+    if not view.span.has(laser) { continue }
     (x, color) = (plot.x(laser), palette.hex_of(laser))
     parts.push(
       "<line class=\"laser\" x1=\"{x}\" x2=\"{x}\" y2=\"{plot.height}\" stroke=\"{color}\"/>"
@@ -54,12 +62,12 @@ pub fn absorption(report: Report, span: Span) -> Block {
   panel(title, names, plot, parts, lasers)
 }
 
-pub fn emission(report: Report, span: Span) -> Block {
-  plot = Plot { id: 1, span, width: page_width, height: 250.0, top_level: 1.03 }
+pub fn emission(report: Report, view: View) -> Block {
+  plot = view.plot(id: 1, height: 250.0, top_level: 1.03)
   var parts: List<Html> = [plot.frame()], bands = List<Label>()
   for channel in report.optics.channels {
     parts.push(filter_shape(plot, channel))
-    band = band_of(channel, span) else continue
+    band = band_of(channel, view.span) else continue
     (left, right) = (plot.x(band.low), plot.x(band.high))
     bands.push(Label {
       text: channel.name,
@@ -75,7 +83,7 @@ pub fn emission(report: Report, span: Span) -> Block {
     names.push(Label { text: dye.name, x: plot.x(dye.emission.peak()), color: dye_color(dye) })
   }
 
-  leaked = report.leaks.map(leak => (leak, leaked_light(report.optics, leak, span)))
+  leaked = report.leaks.filter_map(leak => (leak, try leaked_light(report.optics, leak, view.span)))
   parts.push(shading(plot, report, leaked))
 
   title = heading(
@@ -85,16 +93,21 @@ pub fn emission(report: Report, span: Span) -> Block {
   panel(title, names, plot, parts, bands)
 }
 
+// Light that's any fainter counts as none, since scaling it up to be seen could overflow.
+const faintest = 1e-300
+
 // The part of a dye's emission that reaches the wrong detector. It's lowered where that channel's
-// lasers excite the dye less than another's do, so it always lies under the dye's curve.
-fn leaked_light(optics: Optics, leak: Leak, span: Span) -> List<Sample> {
+// lasers excite the dye less than another's do, so it always lies under the dye's curve. Returns
+// none if none of it is in `span`.
+fn leaked_light(optics: Optics, leak: Leak, span: Span) -> List<Sample>? {
   var strongest = 0.0
   for channel in 0..optics.channels.size {
     strongest = max(strongest, optics.excitation(leak.dye, channel))
   }
 
   trace = traces.of_product(optics.light_path(leak.dye, leak.channel), span)
-  traces.scaled(trace, optics.excitation(leak.dye, leak.channel) / strongest)
+  light = traces.scaled(trace, optics.excitation(leak.dye, leak.channel) / strongest)
+  if traces.height(light) >= faintest { light } else { none }
 }
 
 // Hatching dims what's under it, so the outlines come after all of it.

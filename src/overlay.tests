@@ -298,3 +298,149 @@ test "a close-up draws nearly all of each light, whatever its shape" (
   expect_uncropped(Lab.generate(seed))
   expect_uncropped(lab_with_tails(width, below, above, wing))
 }
+
+type RangeStart = Int where 380 <= it <= 760
+type RangeWidth = Int where 30 <= it <= 400
+
+// Half of the ranges are round, so that their edges meet lasers and the corners of curves.
+data Zoom { start: RangeStart, width: RangeWidth, is_round: Bool }
+
+fn Zoom.ends(self) -> (Int, Int) {
+  step = if @is_round { 20 } else { 1 }
+  (@start.round_up(step), @start.round_up(step) + @width.round_up(step))
+}
+
+fn zoomed(report: Report, low: Int, high: Int) -> Picture {
+  Picture.read(chart.svg(report, fixtures.span(low, high)))
+}
+
+// Checks that the plot runs from `low` to `high`, and that no shape in it goes any further.
+fn expect_cut_off(plot: DrawnPlot, low: Int, high: Int) {
+  expect (plot.low - F64(low)).abs() < plot.pixel() and (plot.high - F64(high)).abs() < plot.pixel()
+  for tag in plot.source.split('<') {
+    for point in plot.shape(tag, " points") else [] {
+      expect plot.low <= point.wavelength <= plot.high and 0.0 <= point.level <= plot.height
+    }
+  }
+}
+
+// `scale` is the height of a level of 1, in pixels.
+fn expect_follows_curve(plot: DrawnPlot, group: Str, curve: PlainCurve, scale: F64) {
+  line = plot.shape(group, "<polyline points") else []
+  (from, to) = (max(F64(curve.low()), plot.low), min(F64(curve.high()), plot.high))
+  if line.is_empty() {
+    expect to - from < plot.pixel()
+    return
+  }
+
+  expect (line[0].wavelength - from).abs() < plot.pixel()
+  expect (line[line.size - 1].wavelength - to).abs() < plot.pixel()
+  for point in line {
+    nearby = [-1.0, 0.0, 1.0].map(side => {
+      curve.level(
+        (point.wavelength + side * plot.pixel()).clamp(F64(curve.low()), F64(curve.high()))
+      )
+    })
+
+    corners = curve.points
+      .filter(((at, _)) => (F64(at) - point.wavelength).abs() <= plot.pixel())
+      .map(((_, percent)) => F64(percent) / 100.0)
+    expect (nearby + corners).any(level => level * scale <= point.level + 0.1)
+    expect (nearby + corners).any(level => level * scale >= point.level - 0.1)
+  }
+}
+
+test "zoomed plots show the range from edge to edge, on the usual vertical scale" (
+  seed: u32,
+  zoom: Zoom,
+) {
+  (lab, (low, high)) = (Lab.generate(seed), zoom.ends())
+  Picture { absorption, emission, .. } = zoomed(lab.report(0), low, high)
+  for plot in [absorption, emission] { expect_cut_off(plot, low, high) }
+  for i, dye in lab.dyes {
+    expect_follows_curve(absorption, absorption.groups("dye")[i], dye.absorption, 150.0 / 1.04)
+    expect_follows_curve(emission, emission.groups("dye")[i], dye.emission, 250.0 / 1.03)
+  }
+}
+
+test "just the lasers in the range have a line and a label" (seed: u32, zoom: Zoom) {
+  (lab, (low, high)) = (Lab.generate(seed), zoom.ends())
+  plot = zoomed(lab.report(5), low, high).absorption
+  lasers = Set.of(lab.channels.flat_map(channel => channel.lasers))
+    .keys()
+    .filter(laser => low <= laser <= high)
+    .sorted()
+  expect plot.below.map(label => label.text) == lasers.map(laser => "{laser} nm laser")
+  expect plot.source.count(`class="laser"`) == lasers.size
+  for laser in lasers {
+    x = (1040.0 * F64(laser - low) / F64(high - low)).round_to(1)
+    expect plot.source.contains("class=\"laser\" x1=\"{x}\"")
+  }
+}
+
+test "a dye whose peak is outside the range has its name at the nearer edge" {
+  dyes = [
+    fixtures.dye("Low", 400, 450),
+    fixtures.dye("Mid", 540, 560),
+    fixtures.dye("Top", 700, 750),
+  ]
+  channels = [fixtures.channel("Green", [540], [fixtures.band(500, 600)])]
+  picture = zoomed(Report.new(Optics.new(dyes, channels), 5, 1, 0), 500, 600)
+  for (plot, middle) in [(picture.absorption, 416.0), (picture.emission, 624.0)] {
+    expect plot.above.map(label => (label.text, label.x))
+      == [("Low", 11.1), ("Mid", middle), ("Top", 1028.9)]
+  }
+}
+
+// Whether any of the dye's light passes the channel's filters between the two. Every corner is at a
+// whole nanometer, but for the end of a cut-off glow.
+fn PlainDye.passes_within(self, channel: PlainChannel, low: Int, high: Int) -> Bool {
+  List
+    .filled_by(high - low, i => F64(low + i))
+    .any(at => [0.0005, 0.5, 0.9995].any(offset => @light(channel, at + offset) > 0.0))
+}
+
+test "a zoomed plot shades the part of each leak that's in the range" (seed: u32, zoom: Zoom) {
+  (lab, (low, high)) = (Lab.generate(seed), zoom.ends())
+  report = lab.report(0)
+  plot = DrawnPlot { ..zoomed(report, low, high).emission, low: F64(low), high: F64(high) }
+  for leak in report.leaks {
+    (dye, channel) = (lab.dyes[leak.dye], lab.channels[leak.channel])
+    if not dye.passes_within(channel, low, high) {
+      expect shades(plot, report, leak).is_empty()
+      continue
+    }
+
+    [shade] = shades(plot, report, leak) else panic("it's shaded once")
+    expect area_below(shade) > 0.0 and height_of(shade) >= 2.0
+    strongest = lab.channels.map(each => dye.excitation(each)).max() else 0.0
+    expected = 250.0 / 1.03 * dye.passed(channel, plot) * dye.excitation(channel) / strongest
+    expect_area(plot, shade, expected, slack(plot, shade) + expected / 1000.0)
+  }
+}
+
+// GFP glows from 470 to 570 nm, goes in Green, and leaks through `filter` into Red.
+fn leaking_through(filter: Str) -> Report {
+  channels = [
+    fixtures.channel("Green", [490], [fixtures.band(480, 540)]),
+    fixtures.channel("Red", [490], [curve_files.parse("X", :transmission, filter)]),
+  ]
+  report = Report.new(Optics.new([fixtures.dye("GFP", 490, 520)], channels), 0, 1, 50)
+  expect report.leaks.map(leak => leak.channel) == [1]
+  report
+}
+
+test "a sliver of a leak at an edge is widened into the plot" {
+  (low, high, left) = each((560, 700, 0.0), (400, 550, 1038.0))
+  report = leaking_through("300,0\n549.99,0\n550,1\n560,1\n560.01,0\n900,0")
+  plot = zoomed(report, low, high).emission
+  [shade] = shades(plot, report, report.leaks[0]) else panic("it's shaded once")
+  expect shade.map(point => ((point.wavelength - plot.low) / plot.pixel()).round_to(1))
+    == [left, left, left + 2.0, left + 2.0]
+}
+
+test "a tail that's too faint to scale up doesn't spoil the picture" {
+  report = leaking_through("300,0\n500,{each("1e-290", "1e-315")}\n549,0\n550,1\n900,1")
+  picture = chart.svg(report, fixtures.span(480, 530))
+  expect not picture.contains("NaN") and not picture.contains("inf")
+}

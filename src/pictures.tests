@@ -3,8 +3,21 @@
 // `level` is a height above the axis, in pixels.
 pub data Point { wavelength: F64, level: F64 }
 
-// `low` and `high` are the wavelengths at the edges. `source` is all that's drawn in the plot.
-pub data DrawnPlot { title: Text, low: F64, high: F64, width: F64, height: F64, source: Text }
+// `x` is its middle, and `bar` has the ends of the bar that's over it, in pixels.
+pub data DrawnLabel { text: Text, x: F64, bar: (F64, F64)? }
+
+// `low` and `high` are the wavelengths at the edges. `source` is all that's drawn in the plot, and
+// `above` and `below` are its labels.
+pub data DrawnPlot {
+  title: Text,
+  low: F64,
+  high: F64,
+  width: F64,
+  height: F64,
+  source: Text,
+  above: List<DrawnLabel>,
+  below: List<DrawnLabel>,
+}
 
 pub data Picture { absorption: DrawnPlot, emission: DrawnPlot, close_ups: List<DrawnPlot> }
 
@@ -12,13 +25,15 @@ pub fn Picture.read(svg: Str) -> Picture {
   parts = svg.split_text("<linearGradient").list()
   plots = List.filled_by(parts.size - 1, i => {
     title = after_each(parts[i], `<text class="name" y="13">`).last().map(text => text.cut('<').0)
-    read_plot(title else "", parts[i + 1].cut_text("<g transform").0)
+    before = parts[i].split_text("<g transform").list()
+    rest = parts[i + 1].split_text("<g transform").list()
+    read_plot(title else "", rest[0], labels_in(before[before.size - 2]), labels_in(rest[1]))
   })
 
   Picture { absorption: plots[0], emission: plots[1], close_ups: plots[2..] }
 }
 
-fn read_plot(title: Str, source: Str) -> DrawnPlot {
+fn read_plot(title: Str, source: Str, above: [DrawnLabel], below: [DrawnLabel]) -> DrawnPlot {
   frame = after(source, `<rect class="plot"`)
   ticks = after_each(source, `<text class="tick"`).map(tick => {
     (number(attribute(tick, "x")), number(after(tick, ">").cut('<').0))
@@ -28,7 +43,20 @@ fn read_plot(title: Str, source: Str) -> DrawnPlot {
   (width, pixel) = (number(attribute(frame, "width")), (last - first) / (last_x - first_x))
   low = first - first_x * pixel
   height = number(attribute(frame, "height"))
-  DrawnPlot { title, low, high: low + width * pixel, width, height, source }
+  DrawnPlot { title, low, high: low + width * pixel, width, height, source, above, below }
+}
+
+fn labels_in(block: Str) -> List<DrawnLabel> {
+  block.split_text("</text>").filter_map(part => {
+    (before, rest) = part.cut_text(`<text class="label"`)
+    tag = try rest
+    bar = before.cut_text("<rect").1.map(rect => {
+      left = number(attribute(rect, "x"))
+      (left, left + number(attribute(rect, "width")))
+    })
+
+    DrawnLabel { text: after(tag, ">"), x: number(attribute(tag, "x")), bar }
+  })
 }
 
 // How many nanometers a pixel is.
