@@ -30,6 +30,16 @@ pub fn Span.joined(self, other: Span) -> Span {
   Span { low: min(@low, other.low), high: max(@high, other.high) }
 }
 
+// Returns the wavelengths that both have, which may be just one.
+pub fn Span.overlap(self, other: Span) -> Span? {
+  claim every point: Nanometers {
+    (result is some(both) and both.has(point)) == (@has(point) and other.has(point))
+  }
+
+  (low, high) = (max(@low, other.low), min(@high, other.high))
+  if low <= high { Span { low, high } } else { none }
+}
+
 pub fn Span.around(points: [Nanometers]) -> Span {
   require not points.is_empty()
 

@@ -69,12 +69,12 @@ pub fn Plot.area(self, trace: [Sample]) -> Text {
   "{@x(first.wavelength)},{@height} {@line(trace)} {@x(last.wavelength)},{@height}"
 }
 
-const least_size = 2.0
+pub const least_size = 2.0
 
-// Where a mark of `least_size` begins, if it stands for the narrower one from `left` to `right`.
-fn Plot.widened_left(self, left: F64, right: F64) -> F64 {
-  centered = (left + right - least_size) / 2.0
-  if @is_zoomed { centered.clamp(0.0, @width - least_size) } else { centered }
+// Where to center a mark from `left` to `right`, so that there's room to widen it to `least_size`.
+pub fn Plot.middle(self, left: F64, right: F64) -> F64 {
+  (middle, margin) = ((left + right) / 2.0, least_size / 2.0)
+  if @is_zoomed { middle.clamp(margin, @width - margin) } else { middle }
 }
 
 // Like `area`, but at least `least_size` high and wide. A faint or narrow one would otherwise be
@@ -84,7 +84,7 @@ pub fn Plot.visible_area(self, trace: [Sample]) -> Text {
   (level, least_level) = (traces.height(trace), @top_level * least_size / @height)
   (left, right) = (@x(first.wavelength), @x(trace[trace.size - 1].wavelength))
   if right - left < least_size {
-    (from, top) = (px(@widened_left(left, right)), @y(max(level, least_level)))
+    (from, top) = (px(@middle(left, right) - least_size / 2.0), @y(max(level, least_level)))
     to = px(from + least_size)
     return "{from},{@height} {from},{top} {to},{top} {to},{@height}"
   }

@@ -35,6 +35,20 @@ pub fn band_of(channel: Channel, within: Span) -> Span? {
   traces.span_above(traces.of_product(channel.filters, within), 0.5)
 }
 
+// The part of a channel's bar that's in view. Its best may be far outside a zoomed one.
+fn View.bar_of(self, optics: Optics, channel: Channel) -> Span? {
+  if not @is_zoomed { return band_of(channel, @span) }
+
+  // The view is traced by itself, so that its edges are read, and the bar is as fine as the plot.
+  whole = optics.window.joined(@span)
+  parts = [Span { ..whole, high: @span.low }, @span, Span { ..whole, low: @span.high }]
+  trace = parts.flat_map(part => traces.of_product(channel.filters, part))
+
+  // Exactly half at an edge is enough, however it was rounded.
+  band = try traces.span_above(trace, 0.5 - 1e-12)
+  band.overlap(@span)
+}
+
 pub fn dye_color(dye: Dye) -> Text { palette.hex_of(dye.emission.peak()) }
 
 pub fn absorption(report: Report, view: View) -> Block {
@@ -67,13 +81,13 @@ pub fn emission(report: Report, view: View) -> Block {
   var parts: List<Html> = [plot.frame()], bands = List<Label>()
   for channel in report.optics.channels {
     parts.push(filter_shape(plot, channel))
-    band = band_of(channel, view.span) else continue
+    band = view.bar_of(report.optics, channel) else continue
     (left, right) = (plot.x(band.low), plot.x(band.high))
     bands.push(Label {
       text: channel.name,
-      x: (left + right) / 2.0,
+      x: plot.middle(left, right),
       color: "#c9d1e3",
-      mark_width: max(right - left, 2.0),
+      mark_width: max(right - left, drawing.least_size),
     })
   }
 

@@ -444,3 +444,78 @@ test "a tail that's too faint to scale up doesn't spoil the picture" {
   picture = chart.svg(report, fixtures.span(480, 530))
   expect not picture.contains("NaN") and not picture.contains("inf")
 }
+
+// The bar in the range, in pixels, of a channel with just this filter.
+fn bar_in(filter: Str, low: Int, high: Int) -> (F64, F64)? {
+  channels = [fixtures.channel("X", [490], [curve_files.parse("X", :transmission, filter)])]
+  report = Report.new(Optics.new([fixtures.dye("GFP", 490, 520)], channels), 5, 1, 50)
+  label = try zoomed(report, low, high).emission.below.first()
+  label.bar
+}
+
+test "a bar is measured against the channel's best, wherever that is" {
+  // The unzoomed chart ends long before 2000 nm.
+  filter = "300,0\n499,0\n500,0.4\n600,0.4\n1800,0.4\n2000,1\n2200,0"
+  expect bar_in(filter, 480, 620) is none
+  expect bar_in(filter, 1900, 2000) == (0.0, 1040.0)
+  expect bar_in(filter, 2050, 2150) == (0.0, 520.0)
+  expect bar_in(filter, 2101, 2200) is none
+}
+
+test "a bar that just touches an edge is inside, and one that's 1 nm away isn't" {
+  // Half of the best is at 507 and 630 nm, and the first is worked out as a hair less.
+  filter = "300,0\n500,0.15\n521,0.6\n600,0.6\n660,0\n900,0"
+  expect bar_in(filter, 400, 507) == (1038.0, 1040.0) and bar_in(filter, 400, 506) is none
+  expect bar_in(filter, 630, 700) == (0.0, 2.0) and bar_in(filter, 631, 700) is none
+}
+
+test "a bar ends at the right pixel, however wide its filter is" {
+  (left, right) = bar_in("100,0\n500,0\n1301,1\n10000,1", 890, 910) else panic("it has a bar")
+  expect (left - 546.0).abs() < 2.0 and (right - 1040.0).abs() < 0.11
+}
+
+test "a bar still spans the dark between two bands, and a dark channel has none" {
+  expect bar_in("300,0\n499,0\n500,1\n510,0\n600,0\n610,1\n611,0\n900,0", 530, 580) == (0.0, 1040.0)
+  expect bar_in("300,0\n900,0", 100, 10_000) is none
+}
+
+// From the first to the last wavelength where the channel passes `share` of its best, to within
+// 0.05 nm.
+fn Lab.band(self, channel: PlainChannel, share: F64) -> (F64, F64)? {
+  (low, high) = @needed(:transmission)
+  marks = List.filled_by(12_001, i => 300.0 + F64(i) / 20.0).filter(at => low <= at <= high)
+  levels = marks.map(at => {
+    var level = 1.0
+    for filter in channel.filters { level *= filter.level(at) }
+    level
+  })
+
+  best = levels.max() else 0.0
+  first = try levels.find_where(level => level > 0.0 and level >= best * share)
+  last = try levels.find_last_where(level => level > 0.0 and level >= best * share)
+  (marks[first], marks[last])
+}
+
+test "each bar is the channel's whole band, cut off at the edges" (seed: u32, zoom: Zoom) {
+  (lab, (low, high)) = (Lab.generate(seed), zoom.ends())
+  plot = zoomed(lab.report(5), low, high).emission
+  reach = 0.05 + 3.0 * plot.pixel()
+  for channel in lab.channels {
+    bar = plot.below.first_where(label => label.text == channel.name)?.bar.map(((left, right)) => {
+      expect 0.0 <= left and right <= 1040.1
+      (F64(low) + left * plot.pixel(), F64(low) + right * plot.pixel())
+    })
+
+    // The best of a product is only sampled, so the bar lies between two that are nearly the same.
+    if lab.band(channel, 0.501) is some((first, last)) and first <= F64(high) and F64(low) <= last {
+      (from, to) = bar else panic("{channel.name} has no bar")
+      expect from <= max(first, F64(low)) + reach and to >= min(last, F64(high)) - reach
+    }
+
+    if bar is some((from, to)) {
+      (first, last) = lab.band(channel, 0.499) else panic("{channel.name} is dark")
+      expect first - 0.05 <= F64(high) and F64(low) <= last + 0.05
+      expect from >= first - reach and to <= last + reach
+    }
+  }
+}
