@@ -16,12 +16,10 @@ pub fn svg(report: Report, range: Span? = none) -> Text {
   view = View { span: range else span, is_zoomed: range is not none }
   var blocks: List<Block> = [title(report)]
   if not report.preface.is_empty() { blocks.push(tables.panels(report)) }
-  blocks.append([
-    overlay.absorption(report, view),
-    overlay.emission(report, view),
-    detectors.close_ups(report, span),
-    tables.crosstalk(report),
-  ])
+  blocks.append([overlay.absorption(report, view), overlay.emission(report, view)])
+  channels = detectors.channels_in(report, view)
+  if not channels.is_empty() { blocks.push(detectors.close_ups(report, channels, span)) }
+  blocks.push(tables.crosstalk(report))
   blocks.append(tables.lists(report))
   page = stacked(blocks, 24.0)
   (width, height) = (px(page.width + 2.0 * margin), px(page.height + 2.0 * margin))

@@ -4,18 +4,30 @@ import unicode
 import ./curves { Sample, Span }
 import ./drawing { Block, Plot, axis_height, heading, line_height, moved, page_width, stacked }
 import ./leaks { Leak }
-import ./overlay
+import ./overlay { View }
 import ./reports { Report }
 import ./traces
 
 const most_columns = 5
 const gap = 16.0
 
-pub fn close_ups(report: Report, shown: Span) -> Block {
+// The channels that get a close-up. In a zoomed chart they're those with a bar, and any with a leak
+// that would otherwise be shaded nowhere.
+pub fn channels_in(report: Report, view: View) -> List<Size> {
+  optics = report.optics
+  List.filled_by(optics.channels.size, channel => Size(channel)).filter(channel => {
+    not view.is_zoomed
+      or view.bar_of(optics, optics.channels[channel]) is not none
+      or report.leaks.any(leak => leak.channel == channel and not view.shades(optics, leak))
+  })
+}
+
+// A close-up is the same, whichever others there are.
+pub fn close_ups(report: Report, channels: [Size], shown: Span) -> Block {
   count = report.optics.channels.size
   columns = max(count.ceil_div(count.ceil_div(most_columns)), 3)
   width = drawing.px((page_width + gap) / F64(columns) - gap)
-  cards = List.filled_by(count, channel => card(report, channel, shown, width))
+  cards = channels.map(channel => card(report, channel, shown, width))
 
   var rows: List<Block> = [
     heading(

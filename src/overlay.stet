@@ -36,7 +36,7 @@ pub fn band_of(channel: Channel, within: Span) -> Span? {
 }
 
 // The part of a channel's bar that's in view. Its best may be far outside a zoomed one.
-fn View.bar_of(self, optics: Optics, channel: Channel) -> Span? {
+pub fn View.bar_of(self, optics: Optics, channel: Channel) -> Span? {
   if not @is_zoomed { return band_of(channel, @span) }
 
   // The view is traced by itself, so that its edges are read, and the bar is as fine as the plot.
@@ -122,6 +122,11 @@ fn leaked_light(optics: Optics, leak: Leak, span: Span) -> List<Sample>? {
   trace = traces.of_product(optics.light_path(leak.dye, leak.channel), span)
   light = traces.scaled(trace, optics.excitation(leak.dye, leak.channel) / strongest)
   if traces.height(light) >= faintest { light } else { none }
+}
+
+// Whether the emission plot shades any of the leak.
+pub fn View.shades(self, optics: Optics, leak: Leak) -> Bool {
+  leaked_light(optics, leak, @span) is not none
 }
 
 // Hatching dims what's under it, so the outlines come after all of it.

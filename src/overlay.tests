@@ -519,3 +519,43 @@ test "each bar is the channel's whole band, cut off at the edges" (seed: u32, zo
     }
   }
 }
+
+test "whatever the range, every leak is listed, and shaded somewhere" (seed: u32, zoom: Zoom) {
+  (report, (low, high)) = (Lab.generate(seed).report(0), zoom.ends())
+  svg = chart.svg(report, fixtures.span(low, high))
+  picture = Picture.read(svg)
+  for leak in report.leaks {
+    expect pictures.words_in(svg, "listed").contains(report.describe_leak(leak))
+    expect ([picture.emission] + picture.close_ups).any(plot => {
+      shades(plot, report, leak).any(shade => area_below(shade) > 0.0 and height_of(shade) >= 2.0)
+    })
+  }
+}
+
+test "a close-up remains, unchanged, just for a bar or for a leak that's out of the range" (
+  seed: u32,
+  zoom: Zoom,
+  is_strict: Bool,
+) {
+  (lab, (low, high)) = (Lab.generate(seed), zoom.ends())
+  report = lab.report(if is_strict { 0 } else { 100 })
+  picture = zoomed(report, low, high)
+  var expected = List<DrawnPlot>()
+  for column, plot in Picture.read(chart.svg(report)).close_ups {
+    has_bar = picture.emission.below.any(label => label.text == plot.title)
+    has_hidden_leak = report.leaks
+      .filter(leak => leak.channel == column)
+      .any(leak => not lab.dyes[leak.dye].passes_within(lab.channels[column], low, high))
+    if has_bar or has_hidden_leak { expected.push(plot) }
+  }
+
+  expect picture.close_ups == expected
+}
+
+test "a channel with no bar keeps its close-up only while none of its leak is in the range" {
+  // The leak begins at 540 nm, and Red's bar at 550.
+  report = leaking_through("300,0\n540,0\n560,1\n900,1")
+  expect zoomed(report, 480, 540).close_ups.map(plot => plot.title) == ["Green", "Red"]
+  expect zoomed(report, 480, 541).close_ups.map(plot => plot.title) == ["Green"]
+  expect zoomed(report, 100, 200).close_ups.map(plot => plot.title) == ["Red"]
+}
