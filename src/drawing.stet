@@ -113,7 +113,8 @@ pub fn Plot.frame(self) -> Html {
 
   var ticks = List<Html>()
   step = @tick_step()
-  for units in (@span.low.units + 1).round_up(step)..@span.high.units by step {
+  inset = if @is_zoomed { 0 } else { 1 }
+  for units in (@span.low.units + inset).round_up(step)..=@span.high.units - inset by step {
     x = @x(Nanometers.units(units))
     ticks.push("""
       <line class="grid" x1="{x}" x2="{x}" y2="{@height}"/><text class="tick" x="{x}" y="{@height + 20.0}">{units / 1000}</text>

@@ -300,7 +300,7 @@ test "a close-up draws nearly all of each light, whatever its shape" (
 }
 
 type RangeStart = Int where 380 <= it <= 760
-type RangeWidth = Int where 30 <= it <= 400
+type RangeWidth = Int where 20 <= it <= 400
 
 // Half of the ranges are round, so that their edges meet lasers and the corners of curves.
 data Zoom { start: RangeStart, width: RangeWidth, is_round: Bool }
@@ -558,4 +558,10 @@ test "a channel with no bar keeps its close-up only while none of its leak is in
   expect zoomed(report, 480, 540).close_ups.map(plot => plot.title) == ["Green", "Red"]
   expect zoomed(report, 480, 541).close_ups.map(plot => plot.title) == ["Green"]
   expect zoomed(report, 100, 200).close_ups.map(plot => plot.title) == ["Red"]
+}
+
+test "a round edge is numbered, so that the narrowest range has a scale" {
+  report = leaking_through("300,0\n540,0\n560,1\n900,1")
+  expect pictures.words_in(zoomed(report, 600, 620).emission.source, "tick") == "600 610 620"
+  expect pictures.words_in(zoomed(report, 601, 621).emission.source, "tick") == "610 620"
 }
