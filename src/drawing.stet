@@ -106,9 +106,12 @@ pub const axis_height = 24.0
 
 pub fn Plot.frame(self) -> Html {
   range = (@span.high - @span.low).units
-  stops = List.filled_by<Html>(41, i => {
-    color = palette.hex_of(@span.low + Nanometers.units(range * i / 40))
-    "<stop offset=\"{F64(i) / 40.0}\" stop-color=\"{color}\"/>"
+
+  // A range may be far wider than visible light, which needs a color every 10 nm or so.
+  blends = if @is_zoomed { max(range / 10_000, 40) } else { 40 }
+  stops = List.filled_by<Html>(blends + 1, i => {
+    color = palette.hex_of(@span.low + Nanometers.units(range * i / blends))
+    "<stop offset=\"{F64(i) / F64(blends)}\" stop-color=\"{color}\"/>"
   })
 
   var ticks = List<Html>()

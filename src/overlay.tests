@@ -565,3 +565,10 @@ test "a round edge is numbered, so that the narrowest range has a scale" {
   expect pictures.words_in(zoomed(report, 600, 620).emission.source, "tick") == "600 610 620"
   expect pictures.words_in(zoomed(report, 601, 621).emission.source, "tick") == "610 620"
 }
+
+test "the widest range still has the colors of visible light, each in its place" {
+  plot = zoomed(leaking_through("300,0\n540,0\n560,1\n900,1"), 100, 10_000).emission
+  for (at, color) in [(440.0, "#6973ff"), (510.0, "#28e673"), (600.0, "#ff9128")] {
+    expect plot.source.contains("offset=\"{(at - 100.0) / 9900.0}\" stop-color=\"{color}\"")
+  }
+}
