@@ -14,6 +14,20 @@ const gap = 16.0
 // The channels that get a close-up. In a zoomed chart they're those with a bar, and any with a leak
 // that would otherwise be shaded nowhere.
 pub fn channels_in(report: Report, view: View) -> List<Size> {
+  claim every channel in 0..report.optics.channels.size {
+    if not view.is_zoomed
+        or view.bar_of(report.optics, report.optics.channels[channel]) is not none {
+      result.has(channel)
+    }
+  }
+
+  // No range hides a leak.
+  claim every leak in report.leaks {
+    if leak.channel < report.optics.channels.size {
+      view.shades(report.optics, leak) or result.has(leak.channel)
+    }
+  }
+
   optics = report.optics
   List.filled_by(optics.channels.size, channel => Size(channel)).filter(channel => {
     not view.is_zoomed
