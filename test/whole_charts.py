@@ -32,6 +32,20 @@ def run(folder, dyes, limit):
     return channel_of, {(dye, channel): float(percent) for dye, percent, channel in leaks}
 
 
+def check_zoomed(folder, dyes, ranges):
+    """Checks that a range leaves the summary as it is, and each leak listed and shaded."""
+    command = [os.environ["PROGRAM"], str(folder), *dyes]
+    summary = subprocess.run(command, capture_output=True, text=True, check=True).stderr
+    sentences = re.findall(r"^  (.+)", summary, re.M)
+    for wavelengths in ranges:
+        result = subprocess.run([*command, "--range", wavelengths], capture_output=True, text=True, check=True)
+        assert result.stderr == summary, wavelengths
+        parts = list(ElementTree.fromstring(result.stdout).iter())
+        assert [part.text for part in parts if part.get("class") == "listed"] == sentences
+        shaded = {part[0].text for part in parts if part.get("class") == "leak" and part[1].get("points")}
+        assert shaded == set(sentences), wavelengths
+
+
 def read_curve(path, is_dye):
     header, *rows = path.read_text().splitlines()
     if ";" in header:
@@ -75,6 +89,8 @@ def check_example():
                 if (dye, channel) in leaks:
                     assert -0.01 < leaks[dye, channel] - percent < 0.11, (dye, channel, percent)
 
+    check_zoomed(EXAMPLE, signals, [f"{low}-{low + 20}" for low in range(380, 920, 20)])
+
 
 def write_curve(path, step, level):
     path.parent.mkdir(parents=True, exist_ok=True)
@@ -97,6 +113,7 @@ def check_large():
 
     channel_of, leaks = run(lab, dyes, 5)
     assert len(channel_of) == 30 and len(leaks) > 300
+    check_zoomed(lab, dyes, ["100-10000", "550-570"])
 
 
 check_example()
