@@ -66,7 +66,7 @@
   warned of, the plot is empty.
 - A bar runs from the first wavelength where its channel passes half of its best to the last. So a
   range that lies between the two bands of one channel still has that channel's bar and close-up.
-- If any of a leak's light is in the range, that part is shaded, however faint, and the leak keeps
-  no close-up for its channel. A shade or a bar at an edge gets its 2 pixels inside the plot.
+- If any of a leak's light is in the range, that part is shaded, however faint, and that's enough
+  for rule 3. A shade or a bar at an edge gets its 2 pixels inside the plot.
 - A zoomed plot's edge is numbered if it falls on one of the axis's round steps.
 - The close-ups that remain keep their size, and move up to fill the gaps.

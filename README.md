@@ -24,9 +24,25 @@ It prints a summary to standard error, and without `-o` it prints the chart to s
 - `--min-signal 10` is the least signal that a dye's own channel may have. It's 1 by default.
 - `--min-share 30` is the least percentage of a dye's brightest signal that its own channel may
   have, from 0 to 100 with at most one decimal. It's 50 by default.
+- `--range 490-650` zooms the chart to those wavelengths.
 - With no dyes named, as in `./spectra example`, it says which there are.
 - It exits with 0 if it made a chart, whatever leaks, with 1 if there's no panel to pick, with 2 for
   bad input, and with 3 if it couldn't write the chart.
+
+## Zooming
+`--range` takes two whole numbers of nanometers from 100 to 10000, with the second at least 20 more
+than the first.
+
+    ./spectra example EGFP mCherry --range 490-650 -o chart.svg
+
+The absorption and emission plots then run from one to the other, on the usual vertical scale, and
+an edge counts as inside. A laser outside the range is left off, and a dye whose peak is outside has
+its name at the nearer edge. The summary, the table and the picked dyes still come from the whole
+curves.
+
+A channel's **bar** marks where it passes at least half of its best, and is cut off at the edges. A
+channel with no bar in the range has no label there, and no close-up. But every leak has to be
+shaded, so a channel keeps its close-up if one of the leaks into it is wholly outside the range.
 
 ## Picking the dyes
 Each dye argument is a **place**: one dye, or alternatives joined by `/`. `--add N` adds N places
@@ -130,6 +146,10 @@ Proved:
   perhaps more warnings. If the search says that it stopped early, that's one of them. That a panel
   is found, and that it's the best, are only tested. So are reading the places from the command
   line, and that the search sees the same signals and limits as the report.
+- **Zooming.** The report is made from the curves that were read, with or without a range. Two
+  numbers make a range exactly if they're within the limits above. A channel is chosen for a close-up
+  if a bar was found for it, or if it has a leak for which no light was found in the range. Reading
+  the numbers, finding bars and light, and leaving out the other close-ups are only tested.
 - **Saving.** Saving the chart is the only change that the program makes to any file, and its path
   has first passed the check against the folder that was read. That this check recognizes a
   measurement is only tested.
@@ -140,7 +160,10 @@ Checked at run time:
 
 Only tested, mostly on generated microscopes:
 - Each leak is listed in the SVG, and shaded in the emission plot and in its own channel's close-up,
-  at the wavelengths that leak and with the right area. No hatching covers its outline.
+  at the wavelengths that leak and with the right area. No hatching covers its outline. With a range
+  it's shaded in at least one of the two.
+- A zoomed chart's curves, lasers, bars and shades are cut off at the edges. Its summary, table and
+  remaining close-ups are those of the whole chart.
 - Exactly the curves that fall short or have a gap get a warning, printed and charted, and a line is
   dotted past the ends of its measurements. A dye that's left out is named, with the reason.
 - The signals, against calculus, a plain model and a separate calculation in Python. Files that
