@@ -117,46 +117,43 @@ channels that are used, and then the brightest.
   dyes on five ordinary channels take a tenth of a second. Five of 120 on eight can be too many.
 
 ## What's proved, and what's tested
-The proofs are about runs that finish. They don't rule out a crash, and they stop at the report: how
-it's worded, and that it's printed and drawn, are only tested.
+The proofs cover what the program works out from the curves, in runs that finish. They don't rule out
+a crash. Three jobs are only tested, for every rule below:
+- Reading the files and the command line.
+- Wording, printing and drawing the results.
+- When dyes are picked, passing the right curves and settings to the search, and the right curves on
+  to the results.
 
 Proved:
-- **Channels.** An assignment never has a channel twice, or two channels for a dye, and a dye's
-  channel gets at least the minimum signal from it. It also gets the minimum share of the dye's
-  brightest signal, to within the hundred-millionth that signals are rounded to. That no dye is
-  needlessly left out, or that any gets a channel at all, is only tested.
-- **Warnings.** Once the files are read, every dye, laser and filter is kept, and each curve keeps
-  its samples and the range that was measured. No curve is read beyond that range unless it has been
-  extended, and the report and its summary have a warning for each curve that was. They also have
-  one for each curve in which a gap was found. Finding gaps, and what a warning says, are only
-  tested.
-- **Signals.** The report has a signal for each dye and channel that was read, in that pair's place,
-  and uses the limit, the minimum signal and the minimum share on the command line. The arithmetic
-  that gives a signal is only tested.
-- **Sampling.** A curve's samples stay in order when it's extended, and it's read at a sample or
-  between the two on either side. The steps of an integral include every sample in its range, and
-  that range takes in all of each dye's measured glow.
-- **Leaks.** Given the signals, the report's leaks are exactly the pairs of a dye and a wrong
-  channel that are above the limit. Each has the right percentage, and a line in the summary. A dye
-  that's brighter in a wrong channel than in its own is always among them. That no leak is listed
-  twice is only tested, and so is the minimum that a dye with no channel is measured against.
-- **Panels.** Each panel that's listed has one of its alternatives in each place and no dye twice,
-  and its assignment gives every dye a channel. The first two hold because they're checked on every
-  call. The report is the one that the first panel's dyes give, plus the list of panels and
-  perhaps more warnings. If the search says that it stopped early, that's one of them. That a panel
-  is found, and that it's the best, are only tested. So are reading the places from the command
-  line, and that the search sees the same signals and limits as the report.
-- **Zooming.** The report is made from the curves that were read, with or without a range. Two
-  numbers make a range exactly if they're within the limits above. A channel is chosen for a close-up
-  if a bar was found for it, or if it has a leak for which no light was found in the range. Reading
-  the numbers, finding bars and light, and leaving out the other close-ups are only tested.
-- **Saving.** Saving the chart is the only change that the program makes to any file, and its path
-  has first passed the check against the folder that was read. That this check recognizes a
-  measurement is only tested.
-
-Checked at run time:
-- A channel is free each time that a dye is given it.
-- A curve's samples are in order when it's first made.
+- **Channels.** A dye has at most one channel, which gets the minimum signal from it and the minimum
+  share of its brightest signal, to within a hundred-millionth. No channel is used twice, which is
+  checked each time that one is given out. That no dye is needlessly left out, or that any gets a
+  channel at all, is only tested.
+- **Warnings.** No curve is read beyond its measurements unless it has been extended. The summary has
+  a warning for each filter and each charted dye's curve that was extended, or in which a gap was
+  found. Finding gaps is only tested, and so is the warning about dyes that weren't picked.
+- **Signals.** Each charted dye has a signal in each channel, worked out for that very pair. The limit,
+  the minimum signal and the minimum share are those on the command line. The arithmetic that gives
+  a signal is only tested.
+- **Sampling.** No laser or filter is dropped, and extending a curve changes none of its samples.
+  Between samples, a curve is read from the two on either side. Their order is checked each time
+  that a curve is made. The wavelengths chosen for adding up a dye's light cover all of its measured
+  glow, and skip no sample there. That the sum uses them all is only tested.
+- **Leaks.** Given the signals, the leaks are exactly the pairs of a dye and a wrong channel that are
+  above the limit. Each has the right percentage, and a line in the summary. A dye that's brighter in
+  a wrong channel than in its own is always among them. That no leak is listed twice is only tested,
+  and so is the minimum that a dye with no channel is measured against.
+- **Panels.** A listed panel has one of its alternatives in each place and no dye twice, which is
+  checked each time that one is tried. The search found a channel for each of its dyes. The results
+  are worked out for the first panel's dyes just as for named ones, with a warning if the search says
+  that it stopped early. That a panel is found, and that it's the best, are only tested.
+- **Zooming.** The results come from the curves that were read, with or without a range. Two numbers
+  are accepted as a range exactly if they're within the limits above. A channel keeps its close-up if
+  a bar was found for it in the range, or if one of its leaks has no light found there. Finding bars
+  and light, and leaving out the other close-ups, are only tested.
+- **Saving.** Saving the chart is the only change that the program makes to any file. Its path is
+  first checked against the folder that was read, and no other microscope's. That this check
+  recognizes a measurement is only tested.
 
 Only tested, mostly on generated microscopes:
 - Each leak is listed in the SVG, and shaded in the emission plot and in its own channel's close-up,
@@ -176,4 +173,4 @@ Only tested, mostly on generated microscopes:
   A search that's stopped early still gives one.
 - Picking prints and draws what naming the picked dyes does, and names exactly the dyes that were
   skipped or that lost on a guess.
-- Reading the files, and never saving the chart over one of them, even through a link or `..`.
+- Reading a folder's files, and never saving the chart over one of them, even through a link or `..`.
