@@ -45,6 +45,13 @@ fn with_files(files: [(Text, Text)], scene: fn()) {
 
 fn in_lab(scene: fn()) { with_files(lab, scene) }
 
+const example: [(Str, Str)] = embed "../example/"
+
+// The files of example/, in a folder of this name.
+fn example_in(folder: Str) -> List<(Text, Text)> {
+  example.map(((name, text)) => ("{folder}/{name}", Text(text)))
+}
+
 fn refused(message: Str) -> CommandResult {
   CommandResult { exit_code: 2, stderr: "spectra: {message}\n" }
 }
@@ -217,6 +224,21 @@ test "the chart is never saved over a measurement" with scenarios {
     expect run_command("lab GFP -o ./{path}")
       == refused("the chart can't be saved among the measurements")
     expect read_file(path) == text
+  })
+}
+
+fn not_a_chart(out: Str) -> CommandResult { refused("{out} isn't a chart, so it wasn't replaced") }
+
+test "another microscope's measurements aren't replaced, but an earlier chart is" with scenarios {
+  with_files(example_in("lab1") + example_in("lab2"), () => {
+    channels = "channel,lasers,filters\nGreen,488,BP525-50 + camera\n"
+    for folder in ["lab1", "lab2"] { write_file("{folder}/channels.csv", channels) }
+    expect run_command("lab1 EGFP -o lab2/channels.csv") == not_a_chart("lab2/channels.csv")
+    expect read_file("lab2/channels.csv") == channels
+
+    write_file("chart.svg", "<svg xmlns=\"http://www.w3.org/2000/svg\">\n</svg>\n")
+    expect summary_of("lab2 EGFP").starts_with("EGFP goes in Green, with a signal of 61.9%.")
+    expect read_file("chart.svg") == run_command("lab2 EGFP").stdout
   })
 }
 
