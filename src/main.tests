@@ -1,7 +1,9 @@
 // These tests run the real main on a simulated machine.
 import file_details
 import io
-import server/scenarios { CommandResult, main_host, read_file, run_command, write_file }
+import server/scenarios {
+  CommandResult, main_host, read_file, read_file_bytes, run_command, write_file,
+}
 import ./labs { Lab, PlainCurve }
 import ./pictures { DrawnPlot, Picture, Point }
 
@@ -353,6 +355,33 @@ test "any other file may be replaced, even one whose name begins like a measurem
     expect run_command("lab GFP -o {out}").exit_code == 0
     expect read_file(out.replace("dyes/../", "")) == run_command("lab GFP").stdout
   })
+}
+
+type StartIndex = Int where 0 <= it <= 7
+
+test "wherever a file is, it's replaced exactly if it's empty or begins like a chart" (
+  start: StartIndex,
+  rest: List<u8>,
+  is_linked: Bool,
+  is_picking: Bool,
+) with scenarios {
+  path = each("chart.svg", "lab/notes.txt", "lab/inner/channels.csv", "lab2/filters/red.csv")
+  opening = ["", "<svg", "<sv", "<SVG", " <svg", "\u{feff}<svg", "<?xml?><svg", "500,1\n"][start]
+  for contents in [copy opening.bytes, concat([opening, rest])] {
+    in_lab(() => {
+      write_file(path, contents)
+      link("shortcut.svg", to: system.any_path(path))
+      out = if is_linked { "shortcut.svg" } else { path }
+      command = if is_picking { "lab GFP/Cy3" } else { "lab GFP" }
+      result = run_command("{command} -o {out}")
+      if contents.is_empty() or contents.starts_with("<svg") {
+        expect result.exit_code == 0 and read_file(path) == run_command(command).stdout
+      } else {
+        expect read_file_bytes(path) == contents
+        expect result == not_a_chart(out)
+      }
+    })
+  }
 }
 
 fn run_on(generated: Lab, check: fn(CommandResult)) {

@@ -29,6 +29,7 @@ save 0 chart.svg
 save 0 chart.svg
 save 0 /dev/stdout
 cmp out chart.svg
+save 0 /dev/null
 save 3 chart.svg/chart.svg
 
 # This is what a shell passes for -o >(command).
@@ -40,3 +41,12 @@ before=$(measurements)
 ln lab/filters/camera.csv hard.svg
 save 0 hard.svg
 cmp hard.svg chart.svg
+
+# A standard stream is only added to, even if the shell has sent it to a file that isn't a chart.
+for stream in /dev/stdout /dev/stderr /dev/fd/1 /dev/fd/2 /proc/self/fd/1 /proc/self/fd/2; do
+  [ -e "$stream" ] || continue
+  echo earlier > log
+  "$PROGRAM" lab DAPI -o "$stream" >> log 2>&1
+  [ "$(head -n 1 log)" = earlier ]
+  tail -c "$(wc -c < chart.svg)" log | cmp - chart.svg
+done
