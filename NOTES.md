@@ -12,7 +12,7 @@
 4. What a detector is said to see depends on the curves' shapes, and not on how they were sampled.
 5. No dye is left without a channel if there's a way to give every dye one that suits it, and a dye
    that is left out is named, with its leaks.
-6. The chart is never saved over the staff's measurements.
+6. Saving never replaces a file that holds anything but a chart.
 7. An assigned dye's channel always gets at least the chosen share of its brightest signal.
 8. If any panel exists, one is picked, even if the search stops early. Unless it warns of that, none
    is better.
@@ -48,9 +48,12 @@
 - Leaks are listed largest first, with those into unused channels last.
 - The search for the least cross-talk stops after about a second's work, with a warning. As many dyes
   as possible still get a channel.
-- The chart isn't saved as channels.csv, or anywhere in filters/ or dyes/. If there's a link in one
-  of those two, the program can't see where it leads, so the only files that it then replaces are
-  earlier charts and empty ones. Nor is it saved through a link to a file that isn't there.
+- The chart isn't saved as the folder's channels.csv, or anywhere in its filters/ or dyes/, even over
+  an earlier chart. Nor is it saved through a link to a file that isn't there, or over a file that
+  can't be read.
+- `-o /dev/stdout` and `-o /dev/stderr`, or their names in /dev/fd or /proc/self/fd, print the chart
+  even if the shell has sent that stream to a file. Any other name for that file is judged by what
+  the file holds.
 - A dye's name may be typed in any case, but only once in an argument, and only once alone.
   channels.csv has to be UTF-8, and no file may be UTF-16.
 - Every dye that's offered for a place counts as compared, even one that no channel suits.

@@ -25,6 +25,8 @@ It prints a summary to standard error, and without `-o` it prints the chart to s
 - `--min-share 30` is the least percentage of a dye's brightest signal that its own channel may
   have, from 0 to 100 with at most one decimal. It's 50 by default.
 - `--range 490-650` zooms the chart to those wavelengths.
+- `-o` replaces only an empty file or an earlier chart, meaning a file that begins with `<svg`. Any
+  other file is left as it is, and the exit code is 2. It may also be a pipe or a device.
 - With no dyes named, as in `./spectra example`, it says which there are.
 - It exits with 0 if it made a chart, whatever leaks, with 1 if there's no panel to pick, with 2 for
   bad input, and with 3 if it couldn't write the chart.
@@ -110,7 +112,7 @@ channels that are used, and then the brightest.
 ## Limits
 - Noise isn't averaged out. What's above 0 counts as light, so smooth a noisy baseline first.
 - A link out of the folder is refused, so copy in any dyes that several microscopes share.
-- `-o` may be a link, and one that's changed while the program runs isn't noticed.
+- `-o` is checked once, before the search. A file or a link that's put there later isn't noticed.
 - With many overlapping dyes and channels, the search may stop early, with a warning. Its answer may
   then depend on the order in which the dyes are named.
 - The search for a panel stops after a few seconds' work, in the same place on every run. Five of 60
@@ -151,9 +153,9 @@ Proved:
   are accepted as a range exactly if they're within the limits above. A channel keeps its close-up if
   a bar was found for it in the range, or if one of its leaks has no light found there. Finding bars
   and light, and leaving out the other close-ups, are only tested.
-- **Saving.** Saving the chart is the only change that the program makes to any file. Its path is
-  first checked against the folder that was read, and no other microscope's. That this check
-  recognizes a measurement is only tested.
+- **Saving.** Saving the chart is the only change that the program makes to any file. Its path
+  is checked first. That this check refuses a file that isn't a chart, or a place among the folder's
+  measurements, is only tested.
 
 Only tested, mostly on generated microscopes:
 - Each leak is listed in the SVG, and shaded in the emission plot and in its own channel's close-up,
@@ -173,4 +175,5 @@ Only tested, mostly on generated microscopes:
   A search that's stopped early still gives one.
 - Picking prints and draws what naming the picked dyes does, and names exactly the dyes that were
   skipped or that lost on a guess.
-- Reading a folder's files, and never saving the chart over one of them, even through a link or `..`.
+- Reading a folder's files, and never saving the chart among them, even through a link or `..`. A file
+  anywhere else is replaced exactly if it's empty or begins with `<svg`.

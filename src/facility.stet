@@ -57,7 +57,8 @@ pub fn load_offer(folder: Path, arguments: [Text], added: Int) -> Offer {
   Offer { dyes, channels, named, added, skipped }
 }
 
-// Fails if saving to `path` could replace a file that the staff keep.
+// Fails if saving to `path` would put the chart among the measurements, or replace anything but a
+// chart.
 pub fn check_output(folder: Path, path: Path) {
   // A pipe keeps nothing, and may have no real path to compare.
   stat = io.stat(path)
@@ -72,11 +73,17 @@ pub fn check_output(folder: Path, path: Path) {
     fail Mistake { message: "{path} is a link to a file that isn't there" }
   }
 
-  // The program may not follow a link out of the folder, so any file could be where one leads.
-  if holds_other_data(path) and has_links(folder) {
-    fail Mistake {
-      message: "{path} isn't a chart, and a link among the measurements may lead to it",
-    }
+  if not is_standard_stream(path) and holds_other_data(path) {
+    fail Mistake { message: "{path} isn't a chart, so it wasn't replaced" }
+  }
+}
+
+// These are printed to, and not replaced, even if the shell has sent them to a file.
+fn is_standard_stream(path: Path) -> Bool {
+  match path.display() {
+    "/dev/stdout" | "/dev/fd/1" | "/proc/self/fd/1" => true
+    "/dev/stderr" | "/dev/fd/2" | "/proc/self/fd/2" => true
+    else => false
   }
 }
 
@@ -92,11 +99,6 @@ fn holds_other_data(path: Path) -> Bool {
   if stat.kind is not :file or stat.size == 0 { return false }
   file = io.open(path) catch io.Error { reason: :denied, .. } { return true }
   not (file.read_exact(0, 4) is some(start) and start == "<svg".bytes)
-}
-
-fn has_links(folder: Path) -> Bool {
-  entries = io.walk("{folder}/filters", _ => true) + io.walk("{folder}/dyes", _ => true)
-  entries.any(entry => entry.stat.kind is :link)
 }
 
 fn offered_dyes(folder: Path) -> List<Text> {

@@ -336,8 +336,7 @@ test "a measurement that the staff linked to isn't replaced, but an earlier char
       link("lab/filters/spare.csv", to: "../../archive/Cy5/emission.csv")
     }
 
-    expect run_command("lab GFP -o {out}")
-      == refused("{out} isn't a chart, and a link among the measurements may lead to it")
+    expect run_command("lab GFP -o {out}") == not_a_chart(out)
     expect read_file("archive/Cy5/emission.csv") == "650,1\n700,0\n"
 
     for dye in ["GFP", "Cy3"] {
@@ -347,11 +346,11 @@ test "a measurement that the staff linked to isn't replaced, but an earlier char
   })
 }
 
-test "any other file may be replaced, even one whose name begins like a measurement's"
+test "an earlier chart may be replaced, even one whose name begins like a measurement's"
     with scenarios {
   out = each("notes.txt", "lab/dyes.svg", "lab/filters-old/red.csv", "lab/dyes/../chart.svg")
   in_lab(() => {
-    write_file(out.replace("dyes/../", ""), "old")
+    write_file(out.replace("dyes/../", ""), "<svg/>")
     expect run_command("lab GFP -o {out}").exit_code == 0
     expect read_file(out.replace("dyes/../", "")) == run_command("lab GFP").stdout
   })

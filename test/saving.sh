@@ -35,12 +35,12 @@ save 3 chart.svg/chart.svg
 # This is what a shell passes for -o >(command).
 "$PROGRAM" lab DAPI -o /dev/fd/3 3>&1 > /dev/null | cmp - chart.svg
 
-# Saving replaces a name, so a hard link's other name keeps its contents.
+# A hard link to a measurement is refused, like any other file that isn't a chart.
 rm lab/dyes/Cy5
 before=$(measurements)
 ln lab/filters/camera.csv hard.svg
-save 0 hard.svg
-cmp hard.svg chart.svg
+save 2 hard.svg
+cmp hard.svg lab/filters/camera.csv
 
 # A standard stream is only added to, even if the shell has sent it to a file that isn't a chart.
 for stream in /dev/stdout /dev/stderr /dev/fd/1 /dev/fd/2 /proc/self/fd/1 /proc/self/fd/2; do
