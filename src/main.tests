@@ -754,3 +754,16 @@ test "dyes are picked from the whole curves, in the narrowest range too" with sc
     expect picture.emission.below[0].bar == (0.0, 1040.0)
   })
 }
+
+test "a leak that barely reaches the range is still shown in its channel's close-up"
+    with scenarios {
+  with_files(example_in("lab"), () => {
+    result = run_command("lab EGFP Cy3 mCherry --range 490-600")
+    leak = "Cy3 leaks 67.2% into Red, the channel of mCherry."
+    expect result.exit_code == 0 and result.stderr.contains(leak)
+    picture = Picture.read(result.stdout)
+    expect picture.emission.below.map(label => label.text) == ["Green", "Orange"]
+    expect picture.close_ups.map(plot => plot.title) == ["Green", "Orange", "Red"]
+    expect picture.close_ups[2].groups("leak").any(group => group.contains(leak))
+  })
+}
