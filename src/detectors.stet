@@ -23,9 +23,7 @@ pub fn channels_in(report: Report, view: View) -> List<Size> {
 
   // No range hides a leak.
   claim every leak in report.leaks {
-    if leak.channel < report.optics.channels.size {
-      view.shades(report.optics, leak) or result.has(leak.channel)
-    }
+    if leak.channel < report.optics.channels.size { result.has(leak.channel) }
   }
 
   optics = report.optics

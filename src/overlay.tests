@@ -520,16 +520,34 @@ test "each bar is the channel's whole band, cut off at the edges" (seed: u32, zo
   }
 }
 
-test "whatever the range, every leak is listed, and shaded somewhere" (seed: u32, zoom: Zoom) {
-  (report, (low, high)) = (Lab.generate(seed).report(0), zoom.ends())
+fn expect_leaks_shown(report: Report, low: Int, high: Int) {
   svg = chart.svg(report, fixtures.span(low, high))
-  picture = Picture.read(svg)
+  close_ups = Picture.read(svg).close_ups
   for leak in report.leaks {
     expect pictures.words_in(svg, "listed").contains(report.describe_leak(leak))
-    expect ([picture.emission] + picture.close_ups).any(plot => {
-      shades(plot, report, leak).any(shade => area_below(shade) > 0.0 and height_of(shade) >= 2.0)
-    })
+    plot = close_ups.first_where(each => each.title == report.channel_name(leak.channel))
+      else panic("{report.channel_name(leak.channel)} has no close-up")
+    [shade] = shades(plot, report, leak) else panic("it's shaded once")
+    expect area_below(shade) > 0.0 and height_of(shade) >= 2.0
   }
+}
+
+test "whatever the range, every leak is listed, and shaded in its channel's close-up" (
+  seed: u32,
+  zoom: Zoom,
+) {
+  (lab, (low, high)) = (Lab.generate(seed), zoom.ends())
+  report = lab.report(0)
+  expect_leaks_shown(report, low, high)
+
+  // These two ranges have just the first and the last nanometer of a leak.
+  leak = report.leaks.first() else return
+  lit = List
+    .filled_by(602, i => 299 + i)
+    .filter(at => lab.dyes[leak.dye].passes_within(lab.channels[leak.channel], at, at + 1))
+  (first, last) = (lit[0], lit[lit.size - 1])
+  expect_leaks_shown(report, first - 19, first + 1)
+  expect_leaks_shown(report, last, last + 20)
 }
 
 test "a close-up remains, unchanged, just for a bar or for a leak that's out of the range" (
