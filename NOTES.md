@@ -1,14 +1,13 @@
 # Notes
 
 ## Open questions
-1. Should `--range` be able to hide a leak's shading? Its ticket drops the close-up of a channel with
-   no bar in the range. If none of a leak's light is in the range either, that leak would be shaded
-   nowhere, against rule 3. For now the rule wins, and just such a channel keeps its close-up.
+None.
 
 ## Rules that must always hold
 1. Each assigned dye has its own channel, and no channel is used twice.
 2. A curve is never extended beyond its measured wavelengths without a warning.
-3. Every leak above the chosen limit is both shaded and listed.
+3. Every leak above the chosen limit is both shaded and listed. It's shaded in its channel's
+   close-up, whatever the range.
 4. What a detector is said to see depends on the curves' shapes, and not on how they were sampled.
 5. No dye is left without a channel if there's a way to give every dye one that suits it, and a dye
    that is left out is named, with its leaks.
@@ -69,7 +68,7 @@
   warned of, the plot is empty.
 - A bar runs from the first wavelength where its channel passes half of its best to the last. So a
   range that lies between the two bands of one channel still has that channel's bar and close-up.
-- If any of a leak's light is in the range, that part is shaded, however faint, and that's enough
-  for rule 3. A shade or a bar at an edge gets its 2 pixels inside the plot.
+- If any of a leak's light is in the range, the emission plot shades that part, however faint. A
+  shade or a bar at an edge gets its 2 pixels inside the plot.
 - A zoomed plot's edge is numbered if it falls on one of the axis's round steps.
 - The close-ups that remain keep their size, and move up to fill the gaps.

@@ -43,8 +43,8 @@ its name at the nearer edge. The summary, the table and the picked dyes still co
 curves.
 
 A channel's **bar** marks where it passes at least half of its best, and is cut off at the edges. A
-channel with no bar in the range has no label there, and no close-up. But every leak has to be
-shaded, so a channel keeps its close-up if one of the leaks into it is wholly outside the range.
+channel with no bar in the range has no label there. It has no close-up either, unless a listed leak
+goes into it.
 
 ## Picking the dyes
 Each dye argument is a **place**: one dye, or alternatives joined by `/`. `--add N` adds N places
@@ -151,8 +151,8 @@ Proved:
   that it stopped early. That a panel is found, and that it's the best, are only tested.
 - **Zooming.** The results come from the curves that were read, with or without a range. Two numbers
   are accepted as a range exactly if they're within the limits above. A channel keeps its close-up if
-  a bar was found for it in the range, or if one of its leaks has no light found there. Finding bars
-  and light, and leaving out the other close-ups, are only tested.
+  a bar was found for it in the range, or if a listed leak goes into it. Finding bars, and leaving
+  out the other close-ups, are only tested.
 - **Saving.** Saving the chart is the only change that the program makes to any file. Its path
   is checked first. That this check refuses a file that isn't a chart, or a place among the folder's
   measurements, is only tested.
@@ -160,7 +160,7 @@ Proved:
 Only tested, mostly on generated microscopes:
 - Each leak is listed in the SVG, and shaded in the emission plot and in its own channel's close-up,
   at the wavelengths that leak and with the right area. No hatching covers its outline. With a range
-  it's shaded in at least one of the two.
+  it's still shaded in that close-up.
 - A zoomed chart's curves, lasers, bars and shades are cut off at the edges. Its summary, table and
   remaining close-ups are those of the whole chart.
 - Exactly the curves that fall short or have a gap get a warning, printed and charted, and a line is

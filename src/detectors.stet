@@ -11,8 +11,8 @@ import ./traces
 const most_columns = 5
 const gap = 16.0
 
-// The channels that get a close-up. In a zoomed chart they're those with a bar, and any with a leak
-// that would otherwise be shaded nowhere.
+// The channels that get a close-up. In a zoomed chart they're those with a bar, and those that a
+// leak goes into.
 pub fn channels_in(report: Report, view: View) -> List<Size> {
   claim every channel in 0..report.optics.channels.size {
     if not view.is_zoomed
@@ -30,7 +30,7 @@ pub fn channels_in(report: Report, view: View) -> List<Size> {
   List.filled_by(optics.channels.size, channel => Size(channel)).filter(channel => {
     not view.is_zoomed
       or view.bar_of(optics, optics.channels[channel]) is not none
-      or report.leaks.any(leak => leak.channel == channel and not view.shades(optics, leak))
+      or report.leaks.any(leak => leak.channel == channel)
   })
 }
 

@@ -124,11 +124,6 @@ fn leaked_light(optics: Optics, leak: Leak, span: Span) -> List<Sample>? {
   if traces.height(light) >= faintest { light } else { none }
 }
 
-// Whether the emission plot shades any of the leak.
-pub fn View.shades(self, optics: Optics, leak: Leak) -> Bool {
-  leaked_light(optics, leak, @span) is not none
-}
-
 // Hatching dims what's under it, so the outlines come after all of it.
 pub fn shading(plot: Plot, report: Report, leaked: [(Leak, List<Sample>)]) -> Html {
   var fills = List<Html>(), edges = List<Html>()

@@ -550,7 +550,7 @@ test "whatever the range, every leak is listed, and shaded in its channel's clos
   expect_leaks_shown(report, last, last + 20)
 }
 
-test "a close-up remains, unchanged, just for a bar or for a leak that's out of the range" (
+test "a close-up remains, unchanged, just for a bar or for a leak" (
   seed: u32,
   zoom: Zoom,
   is_strict: Bool,
@@ -561,20 +561,17 @@ test "a close-up remains, unchanged, just for a bar or for a leak that's out of 
   var expected = List<DrawnPlot>()
   for column, plot in Picture.read(chart.svg(report)).close_ups {
     has_bar = picture.emission.below.any(label => label.text == plot.title)
-    has_hidden_leak = report.leaks
-      .filter(leak => leak.channel == column)
-      .any(leak => not lab.dyes[leak.dye].passes_within(lab.channels[column], low, high))
-    if has_bar or has_hidden_leak { expected.push(plot) }
+    if has_bar or report.leaks.any(leak => leak.channel == column) { expected.push(plot) }
   }
 
   expect picture.close_ups == expected
 }
 
-test "a channel with no bar keeps its close-up only while none of its leak is in the range" {
+test "a channel with no bar keeps its close-up, whether or not its leak is in the range" {
   // The leak begins at 540 nm, and Red's bar at 550.
   report = leaking_through("300,0\n540,0\n560,1\n900,1")
   expect zoomed(report, 480, 540).close_ups.map(plot => plot.title) == ["Green", "Red"]
-  expect zoomed(report, 480, 541).close_ups.map(plot => plot.title) == ["Green"]
+  expect zoomed(report, 480, 541).close_ups.map(plot => plot.title) == ["Green", "Red"]
   expect zoomed(report, 100, 200).close_ups.map(plot => plot.title) == ["Red"]
 }
 

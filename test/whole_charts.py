@@ -33,7 +33,7 @@ def run(folder, dyes, limit):
 
 
 def check_zoomed(folder, dyes, ranges):
-    """Checks that a range leaves the summary as it is, and each leak listed and shaded."""
+    """Checks that a range leaves the summary as it is, and each leak listed and shaded in a close-up."""
     command = [os.environ["PROGRAM"], str(folder), *dyes]
     summary = subprocess.run(command, capture_output=True, text=True, check=True).stderr
     sentences = re.findall(r"^  (.+)", summary, re.M)
@@ -42,7 +42,8 @@ def check_zoomed(folder, dyes, ranges):
         assert result.stderr == summary, wavelengths
         parts = list(ElementTree.fromstring(result.stdout).iter())
         assert [part.text for part in parts if part.get("class") == "listed"] == sentences
-        shaded = {part[0].text for part in parts if part.get("class") == "leak" and part[1].get("points")}
+        close_ups = parts[[part.text for part in parts].index("What each detector sees"):]
+        shaded = {part[0].text for part in close_ups if part.get("class") == "leak" and part[1].get("points")}
         assert shaded == set(sentences), wavelengths
 
 
