@@ -767,3 +767,24 @@ test "a leak that barely reaches the range is still shown in its channel's close
     expect picture.close_ups[2].groups("leak").any(group => group.contains(leak))
   })
 }
+
+test "absorption that's cut short before its peak is warned of, and is a guess about a dye that lost"
+    with scenarios {
+  with_files(example_in("lab"), () => {
+    write_file("lab/channels.csv", "channel,lasers,filters\nGreen,488,BP525-50\nRed,488,BP630-50\n")
+    expect summary_of("lab mCherry")
+      == "mCherry goes in Red, with a signal of 3.4%.\nNo leaks above 5%.\n"
+
+    path = "lab/dyes/mCherry/absorption.csv"
+    whole = read_file(path) else panic("it's in the example")
+    write_file(path, whole.cut_text("495;").0)
+    expect summary_of("lab mCherry") == """
+      mCherry goes in Red, with a signal of 50.4%.
+      No leaks above 5%.
+      Warning: The absorption of mCherry is highest at 490 nm, where its readings end. If it peaks beyond that, its signals are too high.
+
+      """
+    expect run_command("lab mCherry").stdout.contains(" No leaks above 5%. 1 warning.<")
+    expect summary_of("lab EGFP/mCherry").ends_with(guesses_about("mCherry"))
+  })
+}
