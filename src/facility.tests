@@ -101,6 +101,28 @@ test "a curve's widest gap is found among its file's rows, in any order and unit
     == (PlainCurve { name: "X", kind, points }.gap_warning() else "")
 }
 
+// Near the top, the readings differ by as little as 1 in 100,000. Some of the others are noise.
+test "absorption is warned of exactly if no reading is higher than one at an end" (seed: u32) {
+  var rng = random.new(seed)
+  levels = [-4_000, 0, 50_000, 99_999, 100_000]
+  var counts = List.filled_by(2 + rng.below(4), _ => levels[rng.below(levels.size)])
+  counts[rng.below(counts.size)] = 100_000
+  unit = [1.0, 0.003, 0.7][rng.below(3)]
+  var rows = List.filled_by(counts.size, i => "{480 + 10 * i}.5,{F64(counts[i]) * unit}\n")
+  rng.shuffle(edit rows)
+
+  report = report_on(flat_lab(), curve => if curve.kind == :absorption {
+    rows.join("")
+  } else {
+    curve.csv()
+  })
+
+  ends = [0, counts.size - 1].filter(i => counts[i] == 100_000)
+  expect report.warnings.filter_map(
+    warning => warning.cut_text(" is highest at ").1.map(rest => Text(rest.cut(',').0))
+  ) == ends.first_items(1).map(i => "{480 + 10 * i}.5 nm")
+}
+
 fn is_about_gap(line: Str) -> Bool { line.contains(" has no readings between ") }
 
 fn without_gaps(lines: [Text]) -> List<Text> { lines.filter(line => not is_about_gap(line)) }

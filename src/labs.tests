@@ -185,6 +185,13 @@ pub fn PlainCurve.gap_warning(self) -> Text? {
   "The {@kind.name} of {@name} has no readings between {start} and {end} nm. It's taken to be a straight line there."
 }
 
+fn PlainCurve.peak_warning(self) -> Text? {
+  if @kind != :absorption { return none }
+  highest = @points.map(point => point.1).max()
+  (end, _) = try [@points[0], @points[@points.size - 1]].first_where(point => point.1 == highest)
+  "The absorption of {@name} is highest at {end} nm, where its readings end. If it peaks beyond that, its signals are too high."
+}
+
 // Each dye's, and then each filter's, once.
 pub fn Lab.warnings(self) -> List<Text> {
   of_dyes = @dyes.flat_map(dye => [dye.absorption, dye.emission])
@@ -192,6 +199,7 @@ pub fn Lab.warnings(self) -> List<Text> {
   for curve in of_dyes + @channels.flat_map(channel => channel.filters) {
     if @warning(curve) is some(warning) { warnings.push_unique(warning) }
     if curve.gap_warning() is some(warning) { warnings.push_unique(warning) }
+    if curve.peak_warning() is some(warning) { warnings.push_unique(warning) }
   }
 
   warnings

@@ -390,9 +390,8 @@ fn run_on(generated: Lab, check: fn(CommandResult)) {
   })
 }
 
-test "each curve that falls short or has a gap is warned of in print and chart, and no other is" (
-  seed: u32,
-) with scenarios {
+test "just the curves that fall short, have a gap or may peak further out are warned of" (seed: u32)
+    with scenarios {
   generated = Lab.generate(seed)
   run_on(generated, result => {
     expect result.exit_code == 0
