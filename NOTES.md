@@ -23,7 +23,7 @@ None.
 - Between two samples, a curve is a straight line, however far apart they are. Across a gap it's
   still drawn solid.
 - A gap is judged by the readings as they're written, before noise is cut off, and counts even where
-  no light falls. Its warning follows any other that the same curve has.
+  no light falls. Its warning follows the same curve's warning of falling short.
 - Past its ends, absorption or a filter stays at its last value, and emission drops to 0.
 - Light in an unused channel is a leak too. It's marked as unused, and has no say in which channels
   the dyes get.

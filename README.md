@@ -98,6 +98,10 @@ A curve gets a warning if it has a **gap**: two rows, neighbors by wavelength, t
 50 nm apart, with readings that differ by more than 1% of a dye's peak or of a filter's 100%. The
 warning names the widest gap, or of equal ones the one at shorter wavelengths.
 
+Absorption is scaled to its highest reading. If that's at its shortest or longest wavelength, alone
+or tied, the file may stop before the peak and the signals may be too high. So it gets a warning,
+after that curve's others, which names the end, or of both the shorter.
+
 ## How it decides
 A dye's **signal** in a channel is its absorption at the channel's lasers, as a share of its peak,
 times the share of its emission that passes the filters. Its **cross-talk** is its signal in another
@@ -111,6 +115,7 @@ channels that are used, and then the brightest.
 
 ## Limits
 - Noise isn't averaged out. What's above 0 counts as light, so smooth a noisy baseline first.
+- An absorption file that's cut just after a lesser peak isn't noticed, and its signals are too high.
 - A link out of the folder is refused, so copy in any dyes that several microscopes share.
 - `-o` is checked once, before the search. A file or a link that's put there later isn't noticed.
 - With many overlapping dyes and channels, the search may stop early, with a warning. Its answer may
@@ -133,7 +138,8 @@ Proved:
   channel at all, is only tested.
 - **Warnings.** No curve is read beyond its measurements unless it has been extended. The summary has
   a warning for each filter and each charted dye's curve that was extended, or in which a gap was
-  found. Finding gaps is only tested, and so is the warning about dyes that weren't picked.
+  found, and for absorption that was found to be highest at an end. Finding those two is only
+  tested, and so is the warning about dyes that weren't picked.
 - **Signals.** Each charted dye has a signal in each channel, worked out for that very pair. The limit,
   the minimum signal and the minimum share are those on the command line. The arithmetic that gives
   a signal is only tested.
@@ -163,8 +169,9 @@ Only tested, mostly on generated microscopes:
   it's still shaded in that close-up.
 - A zoomed chart's curves, lasers, bars and shades are cut off at the edges. Its summary, table and
   remaining close-ups are those of the whole chart.
-- Exactly the curves that fall short or have a gap get a warning, printed and charted, and a line is
-  dotted past the ends of its measurements. A dye that's left out is named, with the reason.
+- Exactly the curves that fall short or have a gap, and absorption that's highest at an end, get a
+  warning, printed and charted. A line is dotted past the ends of its measurements. A dye that's
+  left out is named, with the reason.
 - The signals, against calculus, a plain model and a separate calculation in Python. Files that
   sample the same shapes differently give the same signals, to within a hundred-millionth.
 - The assignment is the best one, against trying them all for up to five dyes and five channels,

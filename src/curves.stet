@@ -221,6 +221,20 @@ pub fn Curve.gap_warning(self) -> Text? {
     + "{number_text(gap.high)} nm. It's taken to be a straight line there."
 }
 
+// Absorption is scaled to its highest reading, which may not be the peak if it's at an end.
+pub fn Curve.peak_warning(self) -> Text? {
+  if @kind != :absorption { return none }
+  for end in [@measured.low, @measured.high] {
+    level = @level_at(end)
+    if @samples.all(sample => sample.level <= level) {
+      return "The absorption of {@name} is highest at {number_text(end)} nm, where its readings end. "
+        + "If it peaks beyond that, its signals are too high."
+    }
+  }
+
+  none
+}
+
 // Returns the ends of `span`, and each wavelength between them where one of the curves has a
 // sample, in order. Every curve is straight from one of these to the next.
 pub fn corners(curves: [Curve], span: Span) -> List<Nanometers> {

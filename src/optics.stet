@@ -136,10 +136,12 @@ pub fn Optics.light_path(self, dye: Size, channel: Size) -> List<Curve> {
 spec fn is_warned_of(curve: Curve, warnings: [Text]) -> Bool {
   (curve.span == curve.measured or (curve.warning() is some(warning) and warnings.has(warning)))
     and (curve.gap is none or (curve.gap_warning() is some(of_gap) and warnings.has(of_gap)))
+    and if curve.peak_warning() is some(of_peak) { warnings.has(of_peak) }
 }
 
 pub fn Optics.warnings(self) -> List<Text> {
-  // Every curve that was extended has its warning here, and so has every curve with a gap.
+  // Every curve that was extended has its warning here, and so has every curve with a gap, and
+  // all absorption that's highest at an end.
   claim every dye in @dyes {
     is_warned_of(dye.absorption, result) and is_warned_of(dye.emission, result)
   }
@@ -165,4 +167,5 @@ pub fn Optics.warnings(self) -> List<Text> {
 fn add_warnings(edit warnings: List<Text>, curve: Curve) {
   if curve.warning() is some(warning) { warnings.push_unique(warning) }
   if curve.gap_warning() is some(warning) { warnings.push_unique(warning) }
+  if curve.peak_warning() is some(warning) { warnings.push_unique(warning) }
 }

@@ -33,6 +33,7 @@ test "a laser outside the absorption, and a filter outside the emission, are war
   expect optics.excitation(0, 0) == 0.1
   expect optics.warnings() == [
     "The absorption of Cy5 was only measured from 550 to 650 nm. Below that it's held at 10.0%.",
+    "The absorption of Cy5 is highest at 650 nm, where its readings end. If it peaks beyond that, its signals are too high.",
     "The emission of Cy5 was only measured from 620 to 720 nm. Below that it's taken as 0.",
   ]
 }
