@@ -787,3 +787,22 @@ test "absorption that's cut short before its peak is warned of, and is a guess a
     expect summary_of("lab EGFP/mCherry").ends_with(guesses_about("mCherry"))
   })
 }
+
+test "a filter in optical density is refused, but a dye may be in it" with scenarios {
+  with_files(example_in("lab"), () => {
+    write_file("lab/channels.csv", "channel,lasers,filters\nGreen,488,BP525-50 + camera + ND\n")
+    for text in ["nm,OD\n340,1\n900,1\n", "nm,OD\n340,6\n900,1\n", "nm,OD (%)\n340,6\n900,1\n"] {
+      write_file("lab/filters/ND.csv", text)
+      expect run_command("lab EGFP -o chart.svg") == refused(
+        "lab/filters/ND.csv: its header looks like optical density. Give the filter's transmission instead"
+      )
+      expect read_file("chart.svg") is none
+    }
+
+    path = "lab/dyes/EGFP/absorption.csv"
+    absorption = read_file(path) else panic("it's in the example")
+    write_file(path, absorption.replace("Wavelength (nm),Absorption", "nm,OD"))
+    write_file("lab/filters/ND.csv", "nm,Photodiode behind OD1 (%)\n340,10\n900,10\n")
+    expect summary_of("lab EGFP").starts_with("EGFP goes in Green, with a signal of 6.2%.")
+  })
+}
