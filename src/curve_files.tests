@@ -1,3 +1,4 @@
+import random
 import ./fixtures { curve, nm, span }
 
 fn refusal(kind: Kind, text: Str) -> Text {
@@ -84,6 +85,49 @@ test "a % in the header is doubted up to a reading of 1.05, and only in a filter
   expect refusal(:transmission, "nm,%\n500,0\n510,1.05\n").contains("look like fractions")
   expect refusal(:transmission, "nm,%\n500,0\n510,1.0501\n") == "accepted"
   expect refusal(each(:absorption, :emission), "nm,%\n500,0\n510,0.9\n") == "accepted"
+}
+
+// Each neighbor of the word comes with whether it's a letter or a digit.
+test "a filter is refused for a word of density that stands alone, whatever its readings" (
+  seed: u32,
+) {
+  var rng = random.new(seed)
+  neighbors = [
+    ("", false),
+    (" ", false),
+    ("_", false),
+    ("-", false),
+    (" (%)", false),
+    ("\u{a0}", false),
+    ("·", false),
+    (".", false),
+    ("s", true),
+    ("X", true),
+    ("1", true),
+    ("é", true),
+    ("λ", true),
+  ]
+  ((before, joins_before), (after, joins_after)) =
+    (neighbors[rng.below(neighbors.size)], neighbors[rng.below(neighbors.size)])
+  var word = ""
+  for letter in each("od", "density", "dichtheid", "absorbance").bytes {
+    word.push_char(Char(if rng.below(2) == 0 { letter } else { letter.upper_ascii() }))
+  }
+
+  title = "\"Optical{[" ", "\n"][rng.below(2)]}{before}{word}{after}\""
+  header = ["nm,{title}", "{title},T", "\u{feff}\n,\nnm,T,{title}"][rng.below(3)]
+  rows = each("500,0\n510,1", "500,0\n510,6", "500,-1\n510,1", "500,1\n500,x", "500,\"1", "")
+  text = "{header}\n{rows}".replace(",", [",", ";", "\t"][rng.below(3)])
+  plain = text.replace(word, "Q")
+  if joins_before or joins_after {
+    expect refusal(:transmission, text) == refusal(:transmission, plain)
+  } else {
+    expect refusal(:transmission, text).contains("optical density")
+  }
+
+  for kind in [Kind.absorption, Kind.emission] {
+    expect refusal(kind, text) == refusal(kind, plain)
+  }
 }
 
 test "damaged input is refused, or gives levels from 0 to 1" (kind: Kind, edits: List<(u8, u8)>) {
