@@ -35,7 +35,8 @@ None.
 - A number that could mean two things is refused: lasers written as 488,561, or a dye's reading such
   as 25.000 if nothing else in its file shows that the mark is a decimal one. A point is always one
   in a file that's separated by commas, and so is a comma in a reading that follows a semicolon.
-- A curve's first row is its header unless it begins like a number.
+- A curve's first row is its header unless it begins like a number. A letter or a digit of any
+  script joins a word in it, and `_` doesn't, so `OD_600` is optical density.
 - Wavelengths are rounded to 0.001 nm. Cross-talk is rounded up to 0.1%, so a leak is listed exactly
   if the number that's shown is above the limit.
 - Signals are rounded to a hundred-millionth. A channel that only that rounding could have put below

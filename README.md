@@ -90,9 +90,13 @@ curves that the light passes, such as a dichroic mirror, a filter and the detect
 A curve has a wavelength in nanometers and a reading in each row, at any spacing and in any order,
 under an optional header. Commas, tabs, or semicolons with decimal commas all work. A dye's readings
 may be in any unit, with no mark between thousands. A filter's are transmission from 0 to 1, or from
-0 to 100 if its header has a `%` in it, and not optical density. Under a `%`, a filter whose
-highest reading is above 0 and at most 1.05 is refused, since those look like fractions. So give a
-really dark filter in fractions, with no `%` in its header.
+0 to 100 if its header has a `%` in it. Under a `%`, a filter whose highest reading is above 0 and
+at most 1.05 is refused, since those look like fractions. So give a really dark filter in fractions,
+with no `%` in its header.
+
+A filter is refused as optical density if its header has the word OD, density, dichtheid or
+absorbance, in any case. A word has no letter or digit touching it, so `Photodiode` and `OD1` are
+fine. A dye's files may have any header.
 
 A curve gets a warning if it has a **gap**: two rows, neighbors by wavelength, that are more than
 50 nm apart, with readings that differ by more than 1% of a dye's peak or of a filter's 100%. The
@@ -116,6 +120,8 @@ channels that are used, and then the brightest.
 ## Limits
 - Noise isn't averaged out. What's above 0 counts as light, so smooth a noisy baseline first.
 - An absorption file that's cut just after a lesser peak isn't noticed, and its signals are too high.
+- Optical density is only recognized by those four words. Under any other header, such as `O.D.` or
+  `Abs`, or with none, it's taken for transmission.
 - A link out of the folder is refused, so copy in any dyes that several microscopes share.
 - `-o` is checked once, before the search. A file or a link that's put there later isn't noticed.
 - With many overlapping dyes and channels, the search may stop early, with a warning. Its answer may
@@ -182,5 +188,6 @@ Only tested, mostly on generated microscopes:
   A search that's stopped early still gives one.
 - Picking prints and draws what naming the picked dyes does, and names exactly the dyes that were
   skipped or that lost on a guess.
+- A filter whose header has a word for optical density is refused for that, whatever its readings.
 - Reading a folder's files, and never saving the chart among them, even through a link or `..`. A file
   anywhere else is replaced exactly if it's empty or begins with `<svg`.

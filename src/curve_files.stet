@@ -1,5 +1,6 @@
 // Reads a curve from a file that has a wavelength and a reading in each row.
 import csv
+import unicode
 import ./curves { Curve, Kind, Nanometers, Sample, Span }
 import ./sheets { Mistake, Row }
 
@@ -15,6 +16,14 @@ pub fn parse(name: Str, kind: Kind, text: Str) -> Curve {
   }
 
   separator = separator_of(text)
+
+  // Broken readings can spoil the guess of a separator, and this comes ahead of them.
+  if kind == :transmission and [separator, ',', ';', '\t'].any(each => names_density(text, each)) {
+    fail Mistake {
+      message: "its header looks like optical density. Give the filter's transmission instead",
+    }
+  }
+
   rows = sheets.rows(text, separator)
   header = if rows.first() is some(first) and is_header(first) { rows[..1] } else { rows[..0] }
   readings = readings_in_order(rows[header.size..])
@@ -112,6 +121,18 @@ fn separator_of(text: Str) -> csv.Separator {
 
 // A first row with a mistyped wavelength, such as 4O0, isn't a header.
 fn is_header(row: Row) -> Bool { not begins_like_number(row.cells[0]) }
+
+const density_words: List<Text> = ["OD", "density", "dichtheid", "absorbance"]
+
+// Whether the text, read with this separator, has a header with one of those words in it.
+fn names_density(text: Str, separator: csv.Separator) -> Bool {
+  rows = sheets.rows(text, separator, most: 1) catch _ { return false }
+  header = rows.first_where(row => is_header(row)) else return false
+  titles = header.cells.join(" ")
+  words =
+    unicode.split_where(titles, char => not (unicode.is_letter(char) or unicode.is_digit(char)))
+  words.any(word => density_words.any(known => unicode.equals_no_case(word, known)))
+}
 
 fn begins_like_number(text: Str) -> Bool {
   for char in text.chars {

@@ -130,6 +130,10 @@ test "a filter is refused for a word of density that stands alone, whatever its 
   }
 }
 
+test "a quoted header of density is found above readings that don't show the separator" {
+  expect refusal(:transmission, "\"nm\";\"OD\"\n{each("500;\"1", "")}").contains("optical density")
+}
+
 test "damaged input is refused, or gives levels from 0 to 1" (kind: Kind, edits: List<(u8, u8)>) {
   var bytes = copy "nm;%T\n500,5;1e-2\n\"510\";99\n520;-0,1\n".bytes
   for (position, byte) in edits { bytes[Int(position) % bytes.size] = byte }

@@ -16,10 +16,10 @@ pub fn Row.ambiguous(self, cell: Str, one: Str, other: Str) -> Mistake {
 }
 
 // Returns the rows that aren't blank, without the spaces around a cell or the empty cells at the
-// end.
-pub fn rows(text: Str, separator: csv.Separator) -> List<Row> {
+// end. It reads no further once it has `most` of them.
+pub fn rows(text: Str, separator: csv.Separator, most: Int = Int.max_value()) -> List<Row> {
   var reader = csv.reader(text, separator), found = List<Row>()
-  while reader.next() catch e { fail Mistake { message: "{e}" } } {
+  while found.size < most and (reader.next() catch e { fail Mistake { message: "{e}" } }) {
     var cells = reader.row.map(cell => Text(unicode.trim(cell)))
     while cells.last() == "" { _ = cells.pop() }
     if not cells.is_empty() { found.push(Row { line: reader.line, cells }) }
