@@ -806,3 +806,37 @@ test "a filter in optical density is refused, but a dye may be in it" with scena
     expect summary_of("lab EGFP").starts_with("EGFP goes in Green, with a signal of 6.2%.")
   })
 }
+
+// The channels share a filter, so a dye's cross-talk is the ratio of its absorption at the lasers.
+fn five_percent_lab() -> List<(Text, Text)> {
+  var files: List<(Text, Text)> = [
+    ("lab/channels.csv", "channel,lasers,filters\nBlue,405,f\nGreen,488,f\n"),
+    ("lab/filters/f.csv", "400,0\n490,0\n500,1\n540,1\n541,0\n700,0\n"),
+    ("lab/dyes/A/absorption.csv", "400,0.05\n450,0.05\n488,1\n520,0\n"),
+    ("lab/dyes/B/absorption.csv", "400,0\n450,0\n488,0.1\n520,1\n550,0\n"),
+    ("lab/dyes/C/absorption.csv", "370,0\n400,1\n410,1\n450,0\n500,0\n"),
+    ("lab/dyes/D/absorption.csv", "400,0.05001\n450,0.05001\n488,1\n520,0\n"),
+  ]
+  for dye in ["A", "B", "C", "D"] {
+    files.push(("lab/dyes/{dye}/emission.csv", "400,0\n500,0\n530,1\n560,0\n700,0\n"))
+  }
+
+  files
+}
+
+test "cross-talk of exactly the limit isn't a leak, and doesn't cost a dye its place"
+    with scenarios {
+  with_files(five_percent_lab(), () => {
+    expect summary_of("lab C D/B/A") == """
+      Picked C, A, with a worst cross-talk of 5.0%.
+      Next best:
+        C, B, with a worst cross-talk of 0.0%.
+        C, D, with a worst cross-talk of 5.1%.
+      C goes in Blue, with a signal of 78.9%.
+      A goes in Green, with a signal of 78.9%.
+      No leaks above 5%.
+
+      """
+    expect summary_of("lab C D").contains("D leaks 5.1% into Blue, the channel of C.")
+  })
+}
