@@ -23,11 +23,25 @@ pub fn reference(signals: Signals, dye: Size, own: Size?) -> Signal {
   brightest
 }
 
+// Whether the cross-talk could have been exactly this many tenths of a percent, before each signal
+// was rounded by at most half a unit.
+spec fn could_be(tenths: Int, signal: Signal, reference: Signal) -> Bool {
+  tenths >= 0
+    and (2 * signal - 1) * 1000 <= tenths * (2 * reference + 1)
+    and (2 * signal + 1) * 1000 >= tenths * (2 * reference - 1)
+}
+
 // This rounds up, so that a leak is above the limit exactly if the number that's shown is.
 pub fn crosstalk(signal: Signal, reference: Signal) -> Percent {
   require reference > 0
 
   claim (result.units - 1) * reference < signal * 1000 <= result.units * reference
+
+  // A whole number of tenths is shown as that, wherever the signals are fine enough to tell it from
+  // the next. Even for the lowest minimum signal, they are up to 9,900%.
+  claim every tenths: Int {
+    if could_be(tenths, signal, reference) and tenths + 1000 < reference { result.units == tenths }
+  }
 
   Percent.units((signal * 1000).ceil_div(reference))
 }

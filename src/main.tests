@@ -5,6 +5,7 @@ import server/scenarios {
   CommandResult, main_host, read_file, read_file_bytes, run_command, write_file,
 }
 import ./labs { Lab, PlainCurve }
+import ./leaks { Limit }
 import ./pictures { DrawnPlot, Picture, Point }
 
 // The curves are triangles and boxes, so that the signals can be worked out by hand.
@@ -838,5 +839,34 @@ test "cross-talk of exactly the limit isn't a leak, and doesn't cost a dye its p
 
       """
     expect summary_of("lab C D").contains("D leaks 5.1% into Blue, the channel of C.")
+  })
+}
+
+type Tenths = Int where 2 <= it <= 990
+
+test "behind a gray filter, any dye's cross-talk is just what that passes, in print and chart" (
+  seed: u32,
+  tenths: Tenths,
+) with scenarios {
+  generated = Lab.generate(seed)
+  dye = generated.dyes[0]
+  channel = generated.channels.first_where(each => dye.signal(each) > 0.0011) else return
+  lasers = channel.lasers.map(laser => "{laser}").join("+")
+  filters = channel.filters.map(filter => filter.name).join("+")
+  (percent, below) = (Limit.units(tenths), Limit.units(tenths - 1))
+  with_files(generated.files(curve => curve.csv()).map((path, text) => (path, text)), () => {
+    write_file("lab/filters/gray.csv", "300,{F64(tenths) / 1000.0}\n900,{F64(tenths) / 1000.0}\n")
+    write_file(
+      "lab/channels.csv",
+      "channel,lasers,filters\nClear,{lasers},{filters}\nGray,{lasers},{filters}+gray\n",
+    )
+
+    at_limit = run_command("lab D0 --min-signal 0.1 --limit {percent}")
+    expect at_limit.stderr.contains("\nNo leaks above ")
+    expect at_limit.stdout.contains(">{percent}%<") and not at_limit.stdout.contains(`class="leak"`)
+
+    above = run_command("lab D0 --min-signal 0.1 --limit {below}")
+    expect above.stderr.contains("D0 leaks {percent}% into Gray")
+    expect above.stdout.contains(">{percent}%<") and above.stdout.count(`class="leak"`) == 2
   })
 }

@@ -71,6 +71,25 @@ test "a dimmer channel is taken to escape a leak, but only one that's above the 
   expect channels_for(wide_or_narrow, limit: 20) == [0, 2]
 }
 
+type Tenths = Int where 1 <= it <= 1000
+
+test "no dye moves to escape cross-talk of exactly the limit, however the signals were rounded" (
+  fraction: u16,
+  tenths: Tenths,
+) {
+  own = 50_000_000.0 + F64(fraction) / 7.0
+  [some(whole), some(part)] = [own, own * F64(tenths) / 1000.0].map(
+    signal => signal.round().to_int()
+  ) else panic("they're small")
+
+  // As in `wide_or_narrow`, only a leak drives the first dye out of its wide channel.
+  for (leaked, channel) in [(part, 0), (part + 3, 1)] {
+    by_dye: List<List<Signal>> = [[60_000_000, 30_000_000, 0], [leaked, 0, whole]]
+    estimates = Signals { by_dye, channel_count: 3, min_signal: 1, min_share: 0 }
+    expect plan(estimates, Limit.units(tenths)).assignment.channel_of == [Size(channel), 2]
+  }
+}
+
 test "a search that runs out of steps says so, and still places every dye" (steps: u8) {
   result = plan(in_percent(wide_or_narrow), 5, steps)
   expect result.assignment.left_out_count() == 0
