@@ -18,6 +18,7 @@ None.
 9. The picked dyes' channels, leaks and warnings are just what naming those dyes in that order
    gives, plus the warnings about the choice.
 10. Signals, channels, cross-talk and picked dyes come from the whole curves, whatever the range.
+11. A leak is listed exactly if the number that's shown for it is above the limit.
 
 ## Other rules that a user would notice
 - Between two samples, a curve is a straight line, however far apart they are. Across a gap it's
@@ -37,10 +38,12 @@ None.
   in a file that's separated by commas, and so is a comma in a reading that follows a semicolon.
 - A curve's first row is its header unless it begins like a number. A letter or a digit of any
   script joins a word in it, and `_` doesn't, so `OD_600` is optical density.
-- Wavelengths are rounded to 0.001 nm. Cross-talk is rounded up to 0.1%, so a leak is listed exactly
-  if the number that's shown is above the limit.
+- Wavelengths are rounded to 0.001 nm.
 - Signals are rounded to a hundred-millionth. A channel that only that rounding could have put below
   the minimum share still suits the dye, so exactly half is always enough.
+- Cross-talk is rounded up to 0.1%, unless only the rounding of the signals could have put it above
+  the nearest tenth. It's then shown as that tenth. The table writes 0.1% as "≤ 0.1%", unless it's a
+  leak.
 - A dye with no channel is still in the sample. Its leaks are measured against its brightest signal,
   or the minimum signal if that's more.
 - A shade is at least 2 pixels high and wide, so a very small leak looks larger than it is. A

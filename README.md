@@ -110,7 +110,9 @@ after that curve's others, which names the end, or of both the shorter.
 A dye's **signal** in a channel is its absorption at the channel's lasers, as a share of its peak,
 times the share of its emission that passes the filters. Its **cross-talk** is its signal in another
 channel as a percentage of that in its own. Neither knows how bright a dye or a laser really is, so
-a strong stain can swamp a weak one with less cross-talk than the limit.
+a strong stain can swamp a weak one with less cross-talk than the limit. Cross-talk is rounded up to a
+tenth of a percent, from signals that are judged to within a hundred-millionth. So exactly 5% is shown
+as 5.0%, and is no leak at a limit of 5, while 5.001% is a leak of 5.1%.
 
 A channel **suits** a dye if it gets the minimum signal, and at least the minimum share of the dye's
 brightest signal in any channel, used or not. As many dyes as possible get a channel that suits
@@ -154,9 +156,11 @@ Proved:
   that a curve is made. The wavelengths chosen for adding up a dye's light cover all of its measured
   glow, and skip no sample there. That the sum uses them all is only tested.
 - **Leaks.** Given the signals, the leaks are exactly the pairs of a dye and a wrong channel that are
-  above the limit. Each has the right percentage, and a line in the summary. A dye that's brighter in
-  a wrong channel than in its own is always among them. That no leak is listed twice is only tested,
-  and so is the minimum that a dye with no channel is measured against.
+  above the limit by more than the signals' rounding, which are those whose percentage is above it.
+  Each has the right percentage, and a line in the summary. Cross-talk of a whole number of tenths,
+  below 9,900%, is given as that number. A dye that's brighter in a wrong channel than in its own, by
+  more than a hundred-millionth, is always among the leaks. That no leak is listed twice is only
+  tested, and so is the minimum that a dye with no channel is measured against.
 - **Panels.** A listed panel has one of its alternatives in each place and no dye twice, which is
   checked each time that one is tried. The search found a channel for each of its dyes. The results
   are worked out for the first panel's dyes just as for named ones, with a warning if the search says
@@ -180,6 +184,8 @@ Only tested, mostly on generated microscopes:
   left out is named, with the reason.
 - The signals, against calculus, a plain model and a separate calculation in Python. Files that
   sample the same shapes differently give the same signals, to within a hundred-millionth.
+- Cross-talk of exactly the limit is no leak in the list, the table, the shading, the choice of
+  channels or the picking.
 - The assignment is the best one, against trying them all for up to five dyes and five channels,
   with several minimum signals and shares. As many dyes as possible get a channel that suits them,
   for up to 14 of each.

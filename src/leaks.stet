@@ -1,6 +1,6 @@
 // Cross-talk, and which of it is above the limit.
 import ./assignments { Assignment }
-import ./signals { Percent, Signal, Signals }
+import ./signals { Percent, Signal, Signals, full_signal }
 
 pub type Limit = Percent where 0 <= it <= 100
 
@@ -31,24 +31,36 @@ spec fn could_be(tenths: Int, signal: Signal, reference: Signal) -> Bool {
     and (2 * signal + 1) * 1000 >= tenths * (2 * reference - 1)
 }
 
-// This rounds up, so that a leak is above the limit exactly if the number that's shown is.
-pub fn crosstalk(signal: Signal, reference: Signal) -> Percent {
-  require reference > 0
+// Whether the cross-talk is above the limit, however the signals were rounded.
+spec fn is_above(limit: Limit, signal: Signal, reference: Signal) -> Bool {
+  (2 * signal - 1) * 1000 > limit.units * (2 * reference + 1)
+}
 
-  claim (result.units - 1) * reference < signal * 1000 <= result.units * reference
+// This rounds up, so that a leak is above the limit exactly if the number that's shown is. But what
+// only the rounding of the signals could have put above the nearest tenth is shown as that.
+pub fn crosstalk(signal: Signal, reference: Signal) -> Percent {
+  require reference >= full_signal / 1000  // That's the lowest minimum signal.
+
+  claim (result.units - 1) * reference < signal * 1000
+  claim signal * 1000 <= result.units * reference or could_be(result.units, signal, reference)
+  claim every limit: Limit { (result > limit) == is_above(limit, signal, reference) }
 
   // A whole number of tenths is shown as that, wherever the signals are fine enough to tell it from
-  // the next. Even for the lowest minimum signal, they are up to 9,900%.
+  // the next. Even for the lowest minimum signal, they are below 9,900%.
   claim every tenths: Int {
     if could_be(tenths, signal, reference) and tenths + 1000 < reference { result.units == tenths }
   }
 
-  Percent.units((signal * 1000).ceil_div(reference))
+  // Past that, it's still never shown as much less than it was worked out to be.
+  claim signal * 2000 < (2 * result.units + 1) * reference
+
+  nearest = (signal * 2000 + reference) / (2 * reference)
+  is_more = (2 * signal - 1) * 1000 > nearest * (2 * reference + 1)
+  Percent.units(if is_more { nearest + 1 } else { nearest })
 }
 
 spec fn is_leak(signals: Signals, own: Size?, limit: Limit, dye: Size, channel: Size) -> Bool {
-  own != channel
-    and signals.by_dye[dye][channel] * 1000 > limit.units * reference(signals, dye, own)
+  own != channel and is_above(limit, signals.by_dye[dye][channel], reference(signals, dye, own))
 }
 
 spec fn is_listed(found: [Leak], dye: Int, channel: Int) -> Bool {
@@ -58,7 +70,7 @@ spec fn is_listed(found: [Leak], dye: Int, channel: Int) -> Bool {
 spec fn has_its_percent(leak: Leak, signals: Signals, own: Size?) -> Bool {
   if leak.channel >= signals.channel_count { return false }
   (signal, whole) = (signals.by_dye[leak.dye][leak.channel], reference(signals, leak.dye, own))
-  (leak.percent.units - 1) * whole < signal * 1000 <= leak.percent.units * whole
+  whole >= full_signal / 1000 and leak.percent == crosstalk(signal, whole)
 }
 
 // Returns the leaks above the limit, largest first, with those into unused channels last.
@@ -79,11 +91,12 @@ pub fn find(signals: Signals, assignment: Assignment, limit: Limit) -> List<Leak
       and has_its_percent(leak, signals, assignment.channel_of[leak.dye])
   }
 
-  // Whatever the limit, nobody is left unaware that a dye is brighter in a wrong channel.
+  // Whatever the limit, nobody is left unaware that a dye is brighter in a wrong channel. Only a
+  // limit of 100% lets off a difference of one unit, which rounding can make of equal signals.
   claim every dye, row in signals.by_dye {
     every channel, signal in row {
       if assignment.channel_of[dye] is some(own) and signal > row[own] {
-        is_listed(result, dye, channel)
+        is_listed(result, dye, channel) or (limit == 100 and signal == row[own] + 1)
       }
     }
   }

@@ -16,6 +16,10 @@ test "a leak at the limit isn't above it, and one just above is never shown as e
   expect leaks_of([[30, 0]], [0], 0) == []
 }
 
+test "a huge cross-talk isn't lowered by the allowance for rounding" {
+  expect crosstalk(50_000_000, 100_000) == 50_000
+}
+
 test "a dye with no channel leaks into every channel that sees it" {
   expect leaks_of([[50, 0], [40, 4]], [0, none], 5) == [(1, 0, 100), (1, 1, 10)]
 }
