@@ -32,6 +32,10 @@ test "a little noise is cut off" {
   expect parsed.level_at(509.961) == 1.0 and parsed.level_at(510) == 1.0
 }
 
+test "noise of exactly 5% of a dye's peak is cut off" {
+  expect refusal(:emission, "300,0\n480,-0.035\n510,0.7\n550,0\n1100,0\n") == "accepted"
+}
+
 test "each mistake is explained, with its line" {
   expect refusal(:emission, each("", "nm,T\n", "500,1\n"))
     == "a curve needs at least two wavelengths"
