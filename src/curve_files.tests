@@ -36,6 +36,17 @@ test "noise of exactly 5% of a dye's peak is cut off" {
   expect refusal(:emission, "300,0\n480,-0.035\n510,0.7\n550,0\n1100,0\n") == "accepted"
 }
 
+type Peak = Int where 1 <= it <= 9999
+
+test "in any unit, a dye's reading is noise down to 5% of its peak below 0, and no further" (
+  peak: Peak,
+) {
+  (kind, power) = (each(Kind.absorption, Kind.emission), each(-6..=2))
+  top = "510,{peak}e{power}"
+  expect refusal(kind, "500,-{peak * 5}e{power - 2}\n{top}") == "accepted"
+  expect refusal(kind, "500,-{peak * 5_000_001}e{power - 8}\n{top}").contains("too far below 0")
+}
+
 test "each mistake is explained, with its line" {
   expect refusal(:emission, each("", "nm,T\n", "500,1\n"))
     == "a curve needs at least two wavelengths"
