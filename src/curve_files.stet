@@ -8,6 +8,9 @@ import ./sheets { Mistake, Row }
 // for noise, and more than that for a mistake.
 const noise = 0.05
 
+// Rounding makes 0.91 - 0.9 a little more than 0.01, and 0.035 / 0.7 a little more than 0.05.
+const margin = 1e-12
+
 data Reading { row: read Row, wavelength: Nanometers, value: F64 }
 
 pub fn parse(name: Str, kind: Kind, text: Str) -> Curve {
@@ -47,7 +50,7 @@ pub fn parse(name: Str, kind: Kind, text: Str) -> Curve {
 
   samples = readings.map(reading => {
     level = reading.value / full_scale
-    if level < -noise {
+    if level < -noise - margin {
       fail reading.row.mistake("{reading.value} is too far below 0 to be noise")
     }
 
@@ -65,8 +68,7 @@ pub fn parse(name: Str, kind: Kind, text: Str) -> Curve {
 
 // Whether two neighbors are too far apart, and too different, to trust the line between them.
 fn is_gap(before: Sample, after: Sample) -> Bool {
-  // The margin is for rounding, which makes 0.91 - 0.9 a little more than 0.01.
-  after.wavelength - before.wavelength > 50 and (after.level - before.level).abs() > 0.01 + 1e-12
+  after.wavelength - before.wavelength > 50 and (after.level - before.level).abs() > 0.01 + margin
 }
 
 // Of gaps that are equally wide, it returns the first.
