@@ -70,8 +70,6 @@ None.
 - The numbers in `--range` are digits alone, with no sign, point or space.
 - A range doesn't extend any curve. Where there's neither a measurement nor a guess that has been
   warned of, the plot is empty.
-- A bar runs from the first wavelength where its channel passes half of its best to the last. So a
-  range that lies between the two bands of one channel still has that channel's bar and close-up.
 - If any of a leak's light is in the range, the emission plot shades that part, however faint. A
   shade or a bar at an edge gets its 2 pixels inside the plot.
 - A zoomed plot's edge is numbered if it falls on one of the axis's round steps.

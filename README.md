@@ -42,9 +42,9 @@ an edge counts as inside. A laser outside the range is left off, and a dye whose
 its name at the nearer edge. The summary, the table and the picked dyes still come from the whole
 curves.
 
-A channel's **bar** marks where it passes at least half of its best, and is cut off at the edges. A
-channel with no bar in the range has no label there. It has no close-up either, unless a listed leak
-goes into it.
+A channel's **bar** runs from the first wavelength where it passes half of its best to the last, and
+is cut off at the edges. A channel with no bar in the range has no label there. It has no close-up
+either, unless a listed leak goes into it.
 
 ## Picking the dyes
 Each dye argument is a **place**: one dye, or alternatives joined by `/`. `--add N` adds N places
@@ -124,7 +124,18 @@ channels that are used, and then the brightest.
 - An absorption file that's cut just after a lesser peak isn't noticed, and its signals are too high.
 - Optical density is only recognized by those four words. Under any other header, such as `O.D.` or
   `Abs`, or with none, it's taken for transmission.
-- A link out of the folder is refused, so copy in any dyes that several microscopes share.
+- After a semicolon, a comma is always a decimal one. So `510;25,000` is read as 25, with no warning.
+- A long stretch without readings isn't a gap if its ends are level. So if the rows of a filter's
+  whole band are missing, it passes nothing there, with no warning, and a leak can go unseen.
+- A link out of the folder is refused, so copy in any dyes that several microscopes share. So is a
+  dye's file that's linked out of that dye's folder, or a filter that's linked out of filters/, even
+  if the link stays inside the microscope's folder. `--add` skips such a dye, with a warning.
+- A bar crosses the dark between a channel's two bands. So a filter that also passes infrared can
+  have a bar, and a close-up, in a range where it passes nothing.
+- Without `--range`, a bar is measured against the channel's best in the plot. If its true best is
+  beyond that, the bar can start where it passes well under half.
+- Brightness is compared in steps of 0.1%, so signals that close can tie. A dye may then go in the
+  slightly dimmer channel, and be said to leak 100.1% into the other.
 - `-o` is checked once, before the search. A file or a link that's put there later isn't noticed.
 - With many overlapping dyes and channels, the search may stop early, with a warning. Its answer may
   then depend on the order in which the dyes are named.
