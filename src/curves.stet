@@ -227,8 +227,8 @@ pub fn Curve.peak_warning(self) -> Text? {
   for end in [@measured.low, @measured.high] {
     level = @level_at(end)
     if @samples.all(sample => sample.level <= level) {
-      return "The absorption of {@name} is highest at {number_text(end)} nm, where its readings end. "
-        + "If it peaks beyond that, its signals are too high."
+      return "The absorption of {@name} is highest at {number_text(end)} nm, where its readings "
+        + "end. If it peaks beyond that, its signals are too high."
     }
   }
 

@@ -136,18 +136,21 @@ pub fn Optics.light_path(self, dye: Size, channel: Size) -> List<Curve> {
 spec fn is_warned_of(curve: Curve, warnings: [Text]) -> Bool {
   (curve.span == curve.measured or (curve.warning() is some(warning) and warnings.has(warning)))
     and (curve.gap is none or (curve.gap_warning() is some(of_gap) and warnings.has(of_gap)))
-    and if curve.peak_warning() is some(of_peak) { warnings.has(of_peak) }
 }
 
 pub fn Optics.warnings(self) -> List<Text> {
-  // Every curve that was extended has its warning here, and so has every curve with a gap, and
-  // all absorption that's highest at an end.
+  // Every curve that was extended has its warning here, and so has every curve with a gap.
   claim every dye in @dyes {
     is_warned_of(dye.absorption, result) and is_warned_of(dye.emission, result)
   }
 
   claim every channel in @channels {
     every filter in channel.filters { is_warned_of(filter, result) }
+  }
+
+  // So has absorption that was found to be highest at an end.
+  claim every dye in @dyes {
+    if dye.absorption.peak_warning() is some(warning) { result.has(warning) }
   }
 
   var warnings = List<Text>()
