@@ -94,6 +94,10 @@ may be in any unit, with no mark between thousands. A filter's are transmission 
 at most 1.05 is refused, since those look like fractions. So give a really dark filter in fractions,
 with no `%` in its header.
 
+No file may be UTF-16, and channels.csv has to be UTF-8. A curve file in UTF-16 is refused with
+"isn't a number", unless something else in it is refused first. With Windows line ends, for example,
+the message is "a CR isn't followed by an LF". Either way, save the file again as UTF-8.
+
 A filter is refused as optical density if its header has the word OD, density, dichtheid or
 absorbance, in any case. A word has no letter or digit touching it, so `Photodiode` and `OD1` are
 fine. A dye's files may have any header.
@@ -110,8 +114,10 @@ after that curve's others, which names the end, or of both the shorter.
 A dye's **signal** in a channel is its absorption at the channel's lasers, as a share of its peak,
 times the share of its emission that passes the filters. Its **cross-talk** is its signal in another
 channel as a percentage of that in its own. Neither knows how bright a dye or a laser really is, so
-a strong stain can swamp a weak one with less cross-talk than the limit. Cross-talk is rounded up to a
-tenth of a percent, from signals that are judged to within a hundred-millionth. So exactly 5% is shown
+a strong stain can swamp a weak one with less cross-talk than the limit.
+
+Signals are rounded to a hundred-millionth. Cross-talk is rounded up to a tenth of a percent, unless
+only the rounding of the signals could have put it above the nearest tenth. So exactly 5% is shown
 as 5.0%, and is no leak at a limit of 5, while 5.001% is a leak of 5.1%.
 
 A channel **suits** a dye if it gets the minimum signal, and at least the minimum share of the dye's
