@@ -9,8 +9,8 @@ import ./signals { full_signal }
 with Fs, Disk, FileInfo, FileControl = FakeDisk.new()
 
 fn report_on(lab: Lab, csv: fn(PlainCurve) -> Text) -> Report {
-  for path, text in lab.files(csv) { Fs.files[path] = copy text.bytes }
-  Report.new(load("lab", lab.dyes.map(dye => dye.name)), 5, 1, 50)
+  for (path, text) in lab.files_written_by(csv) { Fs.files[path] = copy text.bytes }
+  Report.new(load("lab", lab.dye_names()), 5, 1, 50)
 }
 
 test "each signal is what a plain calculation gets from the files" (seed: u32) {

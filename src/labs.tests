@@ -49,6 +49,8 @@ fn any_curve(edit rng: Rng, name: Str, kind: Kind) -> PlainCurve {
   PlainCurve { name, kind, points }
 }
 
+pub fn Lab.dye_names(self) -> List<Text> { @dyes.map(dye => dye.name) }
+
 pub fn PlainCurve.low(self) -> Int { @points[0].0 }
 
 pub fn PlainCurve.high(self) -> Int { @points[@points.size - 1].0 }
@@ -112,7 +114,9 @@ pub fn PlainCurve.csv(self) -> Text {
 }
 
 // The path and the text of each file in the folder lab/.
-pub fn Lab.files(self, csv: fn(PlainCurve) -> Text) -> Map<Text, Text> {
+pub fn Lab.files(self) -> List<(Text, Text)> { @files_written_by(curve => curve.csv()) }
+
+pub fn Lab.files_written_by(self, csv: fn(PlainCurve) -> Text) -> List<(Text, Text)> {
   var files = Map<Text, Text>(), list = "channel,lasers,filters\n"
   for dye in @dyes {
     files["lab/dyes/{dye.name}/absorption.csv"] = csv(dye.absorption)
@@ -126,7 +130,7 @@ pub fn Lab.files(self, csv: fn(PlainCurve) -> Text) -> Map<Text, Text> {
   }
 
   files["lab/channels.csv"] = list
-  files
+  files.map((path, text) => (path, text))
 }
 
 // The wavelengths across which a curve has to be measured.

@@ -4,40 +4,12 @@ import io
 import server/scenarios {
   CommandResult, main_host, read_file, read_file_bytes, run_command, write_file,
 }
+import ./end_to_end/folders {
+  all_lasers_lab, example_in, five_percent_lab, half_share_lab, stocked_lab, two_dye_lab,
+}
 import ./labs { Lab, PlainCurve }
 import ./leaks { Limit }
 import ./pictures { DrawnPlot, Picture, Point }
-
-// The curves are triangles and boxes, so that the signals can be worked out by hand.
-const lab: List<(Text, Text)> = [
-  ("lab/channels.csv", "channel,lasers,filters\nGreen,490,green\nRed,550,red\n"),
-  ("lab/filters/green.csv", "300,0\n469.999,0\n470,1\n560,1\n560.001,0\n900,0\n"),
-  ("lab/filters/red.csv", "nm;%T\n900;0\n700,001;0\n700;100\n580;100\n579,999;0\n300;0\n"),
-  ("lab/dyes/GFP/absorption.csv", "300,0\n440,0\n490,1\n540,0\n900,0\n"),
-  ("lab/dyes/GFP/emission.csv", "300,0\n470,0\n520,1\n570,0\n900,0\n"),
-  ("lab/dyes/Cy3/absorption.csv", "300,0\n450,0\n500,40\n550,80\n600,0\n900,0\n"),
-  ("lab/dyes/Cy3/emission.csv", "300,0\n530,0\n580,7\n630,0\n900,0\n"),
-]
-
-// Every laser is on for every channel, so a dye's tail shows in the next channel up.
-const all_lasers_lab: List<(Text, Text)> = [
-  (
-    "lab/channels.csv",
-    "channel,lasers,filters\nBlue,405 + 488,blue\nGreen,405 + 488,green\nRed,405 + 488,red\n",
-  ),
-  ("lab/filters/blue.csv", "nm,T\n400,0\n429,0\n430,0.9\n480,0.9\n481,0\n900,0\n"),
-  ("lab/filters/green.csv", "nm,T\n400,0\n499,0\n500,0.9\n550,0.9\n551,0\n900,0\n"),
-  ("lab/filters/red.csv", "nm,T\n400,0\n569,0\n570,0.9\n620,0.9\n621,0\n900,0\n"),
-  ("lab/dyes/DAPI/absorption.csv", "nm,value\n400,100\n405,100\n440,0\n900,0\n"),
-  ("lab/dyes/DAPI/emission.csv", "nm,value\n400,0\n420,0\n460,100\n500,50\n540,20\n570,0\n900,0\n"),
-  ("lab/dyes/AF488/absorption.csv", "nm,value\n400,0\n440,0\n488,100\n520,0\n900,0\n"),
-  (
-    "lab/dyes/AF488/emission.csv",
-    "nm,value\n400,0\n490,0\n520,100\n550,40\n590,10\n630,0\n900,0\n",
-  ),
-  ("lab/dyes/EGFP/absorption.csv", "nm,value\n400,0\n440,0\n488,100\n520,0\n900,0\n"),
-  ("lab/dyes/EGFP/emission.csv", "nm,value\n400,0\n490,0\n510,100\n540,40\n580,10\n620,0\n900,0\n"),
-]
 
 fn with_files(files: [(Text, Text)], scene: fn()) {
   scenarios.run(main, autostart: false, () => {
@@ -46,21 +18,27 @@ fn with_files(files: [(Text, Text)], scene: fn()) {
   })
 }
 
-fn in_lab(scene: fn()) { with_files(lab, scene) }
+// Runs a command that has to succeed, and saves its chart as chart.svg.
+fn summary_of(command: Str) -> Text {
+  result = run_command("{command} -o chart.svg")
+  expect result.exit_code == 0 and result.stdout == ""
+  result.stderr
+}
 
-const example: [(Str, Str)] = embed "../example/"
-
-// The files of example/, in a folder of this name.
-fn example_in(folder: Str) -> List<(Text, Text)> {
-  example.map(((name, text)) => ("{folder}/{name}", Text(text)))
+fn warnings_in(summary: Str) -> List<Text> {
+  summary.lines().filter_map(line => line.strip_prefix("Warning: ").map(rest => Text(rest)))
 }
 
 fn refused(message: Str) -> CommandResult {
   CommandResult { exit_code: 2, stderr: "spectra: {message}\n" }
 }
 
+fn guesses_about(names: Str) -> Text {
+  "Warning: The choice also rests on guesses about {names}. Chart a dye alone to see them.\n"
+}
+
 test "the channels and the leaks are reported" with scenarios {
-  in_lab(() => {
+  with_files(two_dye_lab, () => {
     expect run_command("lab gfp Cy3").stderr == """
       GFP goes in Green, with a signal of 98.0%.
       Cy3 goes in Red, with a signal of 50.0%.
@@ -74,7 +52,7 @@ test "the channels and the leaks are reported" with scenarios {
 }
 
 test "a dye that's left out is named, with the reason and its leaks" with scenarios {
-  in_lab(() => {
+  with_files(two_dye_lab, () => {
     expect run_command("lab GFP Cy3 --min-signal 50.1").stderr
       .contains("Cy3 has no channel: none gets a signal of 50.1% from it.")
     write_file("lab/channels.csv", "channel,lasers,filters\nGreen,490,green\n")
@@ -111,20 +89,6 @@ test "with a share of 0, any channel that gets the minimum signal will do" with 
   })
 }
 
-// One is all that sees A, and Two gets exactly half as much of B as One does.
-fn half_share_lab(passed: Str) -> List<(Text, Text)> {
-  glow = "nm,value\n400,0\n580,0\n600,100\n620,0\n900,0\n"
-  [
-    ("lab/channels.csv", "channel,lasers,filters\nOne,488,one\nTwo,561,two\n"),
-    ("lab/filters/one.csv", "nm,T\n400,{passed}\n900,{passed}\n"),
-    ("lab/filters/two.csv", "nm,T\n400,{passed}\n900,{passed}\n"),
-    ("lab/dyes/A/absorption.csv", "nm,value\n450,0\n488,100\n520,0\n561,0\n"),
-    ("lab/dyes/A/emission.csv", glow),
-    ("lab/dyes/B/absorption.csv", "nm,value\n450,100\n488,80\n520,60\n561,40\n"),
-    ("lab/dyes/B/emission.csv", glow),
-  ]
-}
-
 test "exactly half of the brightest signal is enough, unless more is asked for" with scenarios {
   // The second filter makes the signals 2/3 and 1/3, which are rounded away from each other.
   (passed, signal) = each(("0.8", "32.0"), ("0.833333333333", "33.3"))
@@ -146,11 +110,11 @@ test "a limit that's out of range is refused" with scenarios {
     "--min-share 50.05",
     "--min-share half",
   )
-  in_lab(() => { expect run_command("lab GFP {option}").exit_code == 2 })
+  with_files(two_dye_lab, () => { expect run_command("lab GFP {option}").exit_code == 2 })
 }
 
 test "a wrong choice of dyes is refused" with scenarios {
-  in_lab(() => {
+  with_files(two_dye_lab, () => {
     write_file("lab/dyes/Thumbs.db", "This isn't a dye.")
     expect run_command("lab") == refused("name the dyes to chart. The dyes are: Cy3, GFP")
     expect run_command("lab ../x")
@@ -160,7 +124,7 @@ test "a wrong choice of dyes is refused" with scenarios {
 }
 
 test "a file that's missing or wrong is named" with scenarios {
-  in_lab(() => {
+  with_files(two_dye_lab, () => {
     expect run_command("nowhere GFP") == refused("nowhere/channels.csv: no such file or folder")
     write_file("lab/dyes/GFP/emission.csv", "500,1\n510,x\n")
     expect run_command("lab GFP")
@@ -212,7 +176,7 @@ test "a long slope with no readings is warned of, and still counts as a straight
 }
 
 test "the saved chart is the one that's printed" with scenarios {
-  in_lab(() => {
+  with_files(two_dye_lab, () => {
     printed = run_command("lab GFP Cy3")
     expect printed.exit_code == 0 and printed.stdout.starts_with("<svg")
     expect run_command("lab GFP Cy3 -o lab/chart.svg") == CommandResult { stderr: printed.stderr }
@@ -222,8 +186,8 @@ test "the saved chart is the one that's printed" with scenarios {
 }
 
 test "the chart is never saved over a measurement" with scenarios {
-  (path, text) = lab[each(0..lab.size)]
-  in_lab(() => {
+  (path, text) = two_dye_lab[each(0..two_dye_lab.size)]
+  with_files(two_dye_lab, () => {
     expect run_command("lab GFP -o ./{path}")
       == refused("the chart can't be saved among the measurements")
     expect read_file(path) == text
@@ -251,7 +215,7 @@ fn link(at: Path, to: Path) {
 
 test "the exit code says whether the input or the output was at fault" with scenarios {
   out = each("nowhere/chart.svg", "notes.txt/chart.svg", "loop", "loop/chart.svg", "lab")
-  in_lab(() => {
+  with_files(two_dye_lab, () => {
     write_file("notes.txt", "old")
     link("loop", to: "loop")
     result = run_command("lab GFP -o {out}")
@@ -275,7 +239,7 @@ test "a measurement can't be reached by a link or by .." with scenarios {
     ("lab/filters/red.csv", "shortcut"),
     ("cy3/../GFP/emission.csv", "lab"),
   )
-  in_lab(() => {
+  with_files(two_dye_lab, () => {
     link("list.svg", to: "lab/channels.csv")
     link("red.svg", to: "lab/filters/red.csv")
     link("again.svg", to: "red.svg")
@@ -283,13 +247,13 @@ test "a measurement can't be reached by a link or by .." with scenarios {
     link("cy3", to: "lab/dyes/Cy3")
     expect run_command("{folder} GFP -o {out}")
       == refused("the chart can't be saved among the measurements")
-    for (path, text) in lab { expect read_file(path) == text }
+    for (path, text) in two_dye_lab { expect read_file(path) == text }
   })
 }
 
 test "a link to a file that isn't there yet doesn't put the chart among the measurements"
     with scenarios {
-  in_lab(() => {
+  with_files(two_dye_lab, () => {
     link("chart.svg", to: "lab/filters/blue.csv")
     expect run_command("lab GFP -o chart.svg")
       == refused("chart.svg is a link to a file that isn't there")
@@ -305,7 +269,7 @@ test "however -o leads among the measurements, no file there is changed or added
   folder = each("lab", "shortcut", "lab/dyes/..")
   name = each("channels.csv", "filters/red.csv", "filters/new.csv", "dyes/new", "dyes/Cy3/new.csv")
   link_count = each(0..3)
-  in_lab(() => {
+  with_files(two_dye_lab, () => {
     link("shortcut", to: "lab")
     var out = "{folder}/{name}"
     for i in 0..link_count {
@@ -316,7 +280,7 @@ test "however -o leads among the measurements, no file there is changed or added
     before = names_in_lab()
     exit_code = run_command("lab GFP -o {out}").exit_code
     expect names_in_lab() == before
-    for (path, text) in lab { expect read_file(path) == text }
+    for (path, text) in two_dye_lab { expect read_file(path) == text }
     expect exit_code == 2
   })
 }
@@ -329,7 +293,7 @@ test "a measurement that the staff linked to isn't replaced, but an earlier char
     (false, "lab/filters/spare.csv"),
     (false, "archive/Cy5/emission.csv"),
   )
-  in_lab(() => {
+  with_files(two_dye_lab, () => {
     write_file("archive/Cy5/emission.csv", "650,1\n700,0\n")
     if is_dye {
       link("lab/dyes/Cy5", to: "../../archive/Cy5")
@@ -350,7 +314,7 @@ test "a measurement that the staff linked to isn't replaced, but an earlier char
 test "an earlier chart may be replaced, even one whose name begins like a measurement's"
     with scenarios {
   out = each("notes.txt", "lab/dyes.svg", "lab/filters-old/red.csv", "lab/dyes/../chart.svg")
-  in_lab(() => {
+  with_files(two_dye_lab, () => {
     write_file(out.replace("dyes/../", ""), "<svg/>")
     expect run_command("lab GFP -o {out}").exit_code == 0
     expect read_file(out.replace("dyes/../", "")) == run_command("lab GFP").stdout
@@ -368,7 +332,7 @@ test "wherever a file is, it's replaced exactly if it's empty or begins like a c
   path = each("chart.svg", "lab/notes.txt", "lab/inner/channels.csv", "lab2/filters/red.csv")
   opening = ["", "<svg", "<sv", "<SVG", " <svg", "\u{feff}<svg", "<?xml?><svg", "500,1\n"][start]
   for contents in [copy opening.bytes, concat([opening, rest])] {
-    in_lab(() => {
+    with_files(two_dye_lab, () => {
       write_file(path, contents)
       link("shortcut.svg", to: system.any_path(path))
       out = if is_linked { "shortcut.svg" } else { path }
@@ -384,20 +348,13 @@ test "wherever a file is, it's replaced exactly if it's empty or begins like a c
   }
 }
 
-fn run_on(generated: Lab, check: fn(CommandResult)) {
-  scenarios.run(main, autostart: false, () => {
-    for path, text in generated.files(curve => curve.csv()) { write_file(path, text) }
-    check(run_command("lab {generated.dyes.map(dye => dye.name).join(" ")}"))
-  })
-}
-
 test "just the curves that fall short, have a gap or may peak further out are warned of" (seed: u32)
     with scenarios {
   generated = Lab.generate(seed)
-  run_on(generated, result => {
+  with_files(generated.files(), () => {
+    result = run_command("lab {generated.dye_names().join(" ")}")
     expect result.exit_code == 0
-    printed = result.stderr.lines()
-      .filter_map(line => line.strip_prefix("Warning: ").map(rest => Text(rest)))
+    printed = warnings_in(result.stderr)
     expect printed == generated.warnings()
     expect pictures.words_in(result.stdout, "warning") == printed.join(" ")
   })
@@ -433,7 +390,8 @@ fn expect_outline(generated: Lab, plot: DrawnPlot, group: Str, factors: [PlainCu
 test "a line is solid where its curves were measured, and dotted where one is a guess" (seed: u32)
     with scenarios {
   generated = Lab.generate(seed)
-  run_on(generated, result => {
+  with_files(generated.files(), () => {
+    result = run_command("lab {generated.dye_names().join(" ")}")
     expect result.stdout.contains(".guess \{ stroke-dasharray")
     Picture { absorption, emission, close_ups } = Picture.read(result.stdout)
     for i, dye in generated.dyes {
@@ -446,45 +404,6 @@ test "a line is solid where its curves were measured, and dotted where one is a 
       expect_outline(generated, close_ups[i], close_ups[i].groups("filter")[0], channel.filters)
     }
   })
-}
-
-// Four channels with a laser each, and six dyes to pick from.
-const stocked_lab: List<(Text, Text)> = [
-  (
-    "lab/channels.csv",
-    "channel,lasers,filters\nBlue,405,blue\nGreen,488,green\nRed,561,red\nFar,640,far\n",
-  ),
-  ("lab/filters/blue.csv", "nm,value\n400,0\n429,0\n430,0.9\n480,0.9\n481,0\n900,0\n"),
-  ("lab/filters/green.csv", "nm,value\n400,0\n499,0\n500,0.9\n550,0.9\n551,0\n900,0\n"),
-  ("lab/filters/red.csv", "nm,value\n400,0\n569,0\n570,0.9\n630,0.9\n631,0\n900,0\n"),
-  ("lab/filters/far.csv", "nm,value\n400,0\n659,0\n660,0.9\n730,0.9\n731,0\n900,0\n"),
-  ("lab/dyes/AF488/absorption.csv", "nm,value\n300,0\n440,0\n488,90\n495,100\n530,0\n900,0\n"),
-  ("lab/dyes/AF488/emission.csv", "nm,value\n300,0\n490,0\n520,100\n550,40\n590,0\n900,0\n"),
-  (
-    "lab/dyes/Cy3/absorption.csv",
-    "nm,value\n300,0\n460,0\n488,40\n530,70\n561,100\n590,0\n900,0\n",
-  ),
-  ("lab/dyes/Cy3/emission.csv", "nm,value\n300,0\n520,0\n550,50\n580,100\n620,40\n650,0\n900,0\n"),
-  (
-    "lab/dyes/Cy5/absorption.csv",
-    "nm,value\n300,0\n540,0\n561,10\n600,40\n645,100\n680,0\n900,0\n",
-  ),
-  ("lab/dyes/Cy5/emission.csv", "nm,value\n300,0\n620,0\n640,10\n670,100\n700,30\n740,0\n900,0\n"),
-  ("lab/dyes/DAPI/absorption.csv", "nm,value\n300,0\n320,0\n360,100\n405,20\n430,0\n900,0\n"),
-  ("lab/dyes/DAPI/emission.csv", "nm,value\n300,0\n420,0\n460,100\n500,50\n540,0\n900,0\n"),
-  ("lab/dyes/EGFP/absorption.csv", "nm,value\n300,0\n390,0\n440,30\n488,100\n520,0\n900,0\n"),
-  ("lab/dyes/EGFP/emission.csv", "nm,value\n300,0\n490,0\n510,100\n540,40\n580,0\n900,0\n"),
-  (
-    "lab/dyes/mCherry/absorption.csv",
-    "nm,value\n300,0\n500,0\n540,30\n561,60\n587,100\n630,10\n650,0\n900,0\n",
-  ),
-  ("lab/dyes/mCherry/emission.csv", "nm,value\n300,0\n580,0\n610,100\n650,40\n700,0\n900,0\n"),
-]
-
-fn summary_of(command: Str) -> Text {
-  result = run_command("{command} -o chart.svg")
-  expect result.exit_code == 0 and result.stdout == ""
-  result.stderr
 }
 
 test "the alternative that leaks least is picked, and the brightest if none leaks" with scenarios {
@@ -526,7 +445,7 @@ test "with no panel there's no chart, and it says how many places can be filled"
 }
 
 test "a wrong place is refused" with scenarios {
-  in_lab(() => {
+  with_files(two_dye_lab, () => {
     for (place, name) in [("GFP/Cy9", "Cy9"), ("GFP/", ""), ("/GFP", ""), ("GFP//Cy3", "")] {
       expect run_command("lab {place}")
         == refused("there's no dye called \"{name}\". The dyes are: Cy3, GFP")
@@ -537,10 +456,6 @@ test "a wrong place is refused" with scenarios {
     expect run_command("lab GFP/Cy3 -o lab/channels.csv")
       == refused("the chart can't be saved among the measurements")
   })
-}
-
-fn guesses_about(names: Str) -> Text {
-  "Warning: The choice also rests on guesses about {names}. Chart a dye alone to see them.\n"
 }
 
 test "a dye that lost on a guess is named, and has no warning of its own" with scenarios {
@@ -623,16 +538,12 @@ test "the chart lists the panels under its title, and draws only the picked dyes
   })
 }
 
-fn warnings_in(summary: Str) -> List<Text> {
-  summary.lines().filter_map(line => line.strip_prefix("Warning: ").map(rest => Text(rest)))
-}
-
 test "picking gives what naming the picked dyes does, and names those that lost on a guess" (
   seed: u32,
 ) with scenarios {
   generated = Lab.generate(seed)
   added = each(1, 2)
-  with_files(generated.files(curve => curve.csv()).map((path, text) => (path, text)), () => {
+  with_files(generated.files(), () => {
     result = run_command("lab --add {added}")
     if result.exit_code == 1 { return }
     first_line = result.stderr.lines()[0].strip_prefix("Picked ") else panic("{result.stderr}")
@@ -676,8 +587,8 @@ fn tables_in(svg: Str) -> Text {
 
 test "a range changes nothing in the summary, the table or the lists" (seed: u32) with scenarios {
   generated = Lab.generate(seed)
-  dyes = each(generated.dyes.map(dye => dye.name).join(" "), "--add 2")
-  with_files(generated.files(curve => curve.csv()).map((path, text) => (path, text)), () => {
+  dyes = each(generated.dye_names().join(" "), "--add 2")
+  with_files(generated.files(), () => {
     whole = run_command("lab {dyes}")
     for range in ["500-530", "100-10000", "2000-3000"] {
       zoomed = run_command("lab {dyes} --range {range}")
@@ -808,23 +719,6 @@ test "a filter in optical density is refused, but a dye may be in it" with scena
   })
 }
 
-// The channels share a filter, so a dye's cross-talk is the ratio of its absorption at the lasers.
-fn five_percent_lab() -> List<(Text, Text)> {
-  var files: List<(Text, Text)> = [
-    ("lab/channels.csv", "channel,lasers,filters\nBlue,405,f\nGreen,488,f\n"),
-    ("lab/filters/f.csv", "400,0\n490,0\n500,1\n540,1\n541,0\n700,0\n"),
-    ("lab/dyes/A/absorption.csv", "400,0.05\n450,0.05\n488,1\n520,0\n"),
-    ("lab/dyes/B/absorption.csv", "400,0\n450,0\n488,0.1\n520,1\n550,0\n"),
-    ("lab/dyes/C/absorption.csv", "370,0\n400,1\n410,1\n450,0\n500,0\n"),
-    ("lab/dyes/D/absorption.csv", "400,0.05001\n450,0.05001\n488,1\n520,0\n"),
-  ]
-  for dye in ["A", "B", "C", "D"] {
-    files.push(("lab/dyes/{dye}/emission.csv", "400,0\n500,0\n530,1\n560,0\n700,0\n"))
-  }
-
-  files
-}
-
 test "cross-talk of exactly the limit isn't a leak, and doesn't cost a dye its place"
     with scenarios {
   with_files(five_percent_lab(), () => {
@@ -854,7 +748,7 @@ test "behind a gray filter, any dye's cross-talk is just what that passes, in pr
   lasers = channel.lasers.map(laser => "{laser}").join("+")
   filters = channel.filters.map(filter => filter.name).join("+")
   (percent, below) = (Limit.units(tenths), Limit.units(tenths - 1))
-  with_files(generated.files(curve => curve.csv()).map((path, text) => (path, text)), () => {
+  with_files(generated.files(), () => {
     write_file("lab/filters/gray.csv", "300,{F64(tenths) / 1000.0}\n900,{F64(tenths) / 1000.0}\n")
     write_file(
       "lab/channels.csv",
