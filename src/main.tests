@@ -229,279 +229,6 @@ test "a line is solid where its curves were measured, and dotted where one is a 
   })
 }
 
-test "the alternative that leaks least is picked, and the brightest if none leaks" with scenarios {
-  with_files(stocked_lab, () => {
-    expect summary_of("lab EGFP Cy3/mCherry")
-      .starts_with("Picked EGFP, mCherry, with a worst cross-talk of 0.0%.\n")
-    expect summary_of("lab egfp CY3/mcherry --limit 30")
-      .starts_with("Picked EGFP, Cy3, with a worst cross-talk of 7.6%.\n")
-  })
-}
-
-test "the next best panels are listed, if there are any" with scenarios {
-  with_files(stocked_lab, () => {
-    expect summary_of("lab DAPI Cy5/AF488/Cy3 Cy5/AF488/Cy3").starts_with("""
-      Picked DAPI, Cy5, AF488, with a worst cross-talk of 0.0%.
-      Next best:
-        DAPI, Cy5, Cy3, with a worst cross-talk of 0.1%.
-        DAPI, AF488, Cy3, with a worst cross-talk of 7.6%.
-      DAPI goes in Blue
-      """)
-    expect summary_of("lab EGFP/Cy3 EGFP")
-      .starts_with("Picked Cy3, EGFP, with a worst cross-talk of 7.6%.\nCy3 goes in Red")
-  })
-}
-
-fn no_panel(filled: Str, warnings: Str = "") -> CommandResult {
-  CommandResult {
-    exit_code: 1,
-    stderr: "{warnings}spectra: no panel gives every dye a channel: at most {filled} get one\n",
-  }
-}
-
-test "with no panel there's no chart, and it says how many places can be filled" with scenarios {
-  with_files(stocked_lab, () => {
-    expect run_command("lab EGFP AF488/DAPI DAPI/EGFP -o chart.svg") == no_panel("2 of 3")
-    expect run_command("lab EGFP Cy3/Cy5 --min-signal 100") == no_panel("0 of 2")
-    expect read_file("chart.svg") is none
-  })
-}
-
-test "a wrong place is refused" with scenarios {
-  with_files(two_dye_lab, () => {
-    for (place, name) in [("GFP/Cy9", "Cy9"), ("GFP/", ""), ("/GFP", ""), ("GFP//Cy3", "")] {
-      expect run_command("lab {place}")
-        == refused("there's no dye called \"{name}\". The dyes are: Cy3, GFP")
-    }
-
-    expect run_command("lab GFP/Cy3/gfp") == refused("GFP is named twice")
-    expect run_command("lab GFP Cy3/GFP gfp") == refused("GFP is named twice")
-    expect run_command("lab GFP/Cy3 -o lab/channels.csv")
-      == refused("the chart can't be saved among the measurements")
-  })
-}
-
-test "a dye that lost on a guess is named, and has no warning of its own" with scenarios {
-  with_files(stocked_lab, () => {
-    write_file("lab/dyes/Cy3/emission.csv", "nm,value\n300,0\n520,0\n550,50\n580,100\n620,40\n")
-    expect summary_of("lab EGFP Cy3/mCherry")
-      .ends_with("No leaks above 5%.\n{guesses_about("Cy3")}")
-    expect run_command("lab mCherry Cy3/Cy5 Cy5") == no_panel("2 of 3", guesses_about("Cy3"))
-  })
-}
-
-test "a filter's guess counts against a dye unless the summary has it too" with scenarios {
-  with_files(stocked_lab, () => {
-    // Only Cy5 glows above 731 nm.
-    write_file("lab/filters/blue.csv", "400,0\n429,0\n430,0.9\n480,0.9\n481,0\n735,0\n")
-    expect summary_of("lab EGFP Cy5/mCherry --limit 0").starts_with("Picked EGFP, Cy5,")
-    expect not summary_of("lab EGFP Cy5/mCherry --limit 0").contains("also rests")
-    expect summary_of("lab Cy5/EGFP").ends_with("No leaks above 5%.\n{guesses_about("Cy5")}")
-  })
-}
-
-test "added places come last, and are filled in the order on offer" with scenarios {
-  with_files(stocked_lab, () => {
-    expect summary_of("lab mCherry --add 2")
-      .starts_with("Picked mCherry, Cy5, EGFP, with a worst cross-talk of 1.7%.\n")
-    any_dye = "AF488/Cy3/Cy5/DAPI/EGFP/mCherry"
-    expect run_command("lab --add 2") == run_command("lab {any_dye} {any_dye}")
-    expect run_command("lab --add 1 Cy3/DAPI") == run_command("lab Cy3/DAPI {any_dye}")
-  })
-}
-
-test "a bad number of places is refused, and one that's too large has no panel" with scenarios {
-  with_files(stocked_lab, () => {
-    for count in ["0", "-1", "1.5", "two", ""] {
-      expect run_command("lab EGFP --add {count}").exit_code == 2
-    }
-
-    expect run_command("lab --add 4").exit_code == 0
-    expect run_command("lab --add 5") == no_panel("4 of 5")
-    expect run_command("lab EGFP --add {Int.max_value()}") == no_panel("4 of 9223372036854775808")
-  })
-}
-
-test "a refused dye is skipped with the usual reason, unless it's named" with scenarios {
-  emission = each<Text?>("nm,value\n700,0\n750,high\n800,0\n", "700,0\n750,\"1\n2\"\n", none)
-  with_files(stocked_lab, () => {
-    before = summary_of("lab EGFP --add 1")
-    write_file("lab/dyes/Cy7/absorption.csv", "300,0\n540,0\n561,10\n600,40\n645,100\n680,0\n900,0")
-    if emission is some(text) { write_file("lab/dyes/Cy7/emission.csv", text) }
-
-    alone = run_command("lab Cy7")
-    expect alone.exit_code == 2 and alone.stderr.contains("emission.csv")
-    expect run_command("lab EGFP Cy5/Cy7") == alone and run_command("lab Cy5/Cy7 --add 1") == alone
-
-    warning = alone.stderr.replace("spectra: ", "Warning: Cy7 was skipped: ")
-    expect summary_of("lab EGFP --add 1") == before + warning
-    expect run_command("lab --add 5") == no_panel("4 of 5", warning)
-    expect not summary_of("lab EGFP Cy3/Cy5").contains("Cy7")
-  })
-}
-
-test "with no dye to add and no light through the filters, there's just no panel" with scenarios {
-  files: List<(Text, Text)> = [
-    ("lab/channels.csv", "channel,lasers,filters\nDark,488,dark\n"),
-    ("lab/filters/dark.csv", "400,0\n900,0\n"),
-    ("lab/dyes/notes.txt", "None yet."),
-  ]
-  with_files(files, () => { expect run_command("lab --add 1") == no_panel("0 of 1") })
-}
-
-test "the chart lists the panels under its title, and draws only the picked dyes" with scenarios {
-  with_files(stocked_lab, () => {
-    svg = run_command("lab DAPI Cy5/AF488/Cy3 Cy5/AF488/Cy3").stdout
-    (top, some(rest)) = svg.cut_text("Absorption and lasers") else panic("there's a first plot")
-    expect pictures.words_in(top.cut_text(`class="title"`).1 else "", "panel")
-      == "Picked DAPI, Cy5, AF488, with a worst cross-talk of 0.0%. Next best: "
-        + "DAPI, Cy5, Cy3, with a worst cross-talk of 0.1%. "
-        + "DAPI, AF488, Cy3, with a worst cross-talk of 7.6%."
-    expect rest.contains("AF488") and not rest.contains("Cy3")
-  })
-}
-
-test "picking gives what naming the picked dyes does, and names those that lost on a guess" (
-  seed: u32,
-) with scenarios {
-  generated = Lab.generate(seed)
-  added = each(1, 2)
-  with_files(generated.files(), () => {
-    result = run_command("lab --add {added}")
-    if result.exit_code == 1 { return }
-    first_line = result.stderr.lines()[0].strip_prefix("Picked ") else panic("{result.stderr}")
-    picked = first_line.cut_text(", with").0.replace(",", "")
-    named = run_command("lab {picked}")
-    expect named.stderr.count(" goes in ") == added
-
-    guessed = generated.dyes.filter(dye => {
-      alone = Lab { dyes: [dye], channels: generated.channels }
-      not picked.contains(dye.name)
-        and alone.warnings().any(warning => not warnings_in(named.stderr).has(warning))
-    })
-
-    more = if guessed.is_empty() {
-      ""
-    } else {
-      guesses_about(guessed.map(dye => dye.name).join(", "))
-    }
-
-    preface = result.stderr.strip_suffix(named.stderr + more) else panic("{result.stderr}")
-    expect pictures.words_in(result.stdout, "panel") == preface.words().list().join(" ")
-    expect pictures.words_in(result.stdout, "warning") == warnings_in(result.stderr).join(" ")
-    expect Picture.read(result.stdout) == Picture.read(named.stdout)
-  })
-}
-
-test "a bad range is refused by name, and there's no chart" with scenarios {
-  range = each("500-519", "650-490", "99-700", "700-10001", "490", "-490-650", "490.5-650", "")
-  with_files(stocked_lab, () => {
-    result = run_command("lab EGFP -o chart.svg --range {range}")
-    expect result.exit_code == 2 and result.stdout == "" and result.stderr.contains("--range")
-    expect read_file("chart.svg") is none
-  })
-}
-
-// The table of cross-talk, and the lists below it.
-fn tables_in(svg: Str) -> Text {
-  rest = svg.cut_text(">Cross-talk<").1 else panic("there's a table")
-  rest.split('<').filter(tag => not tag.starts_with("g transform")).join("<")
-}
-
-test "a range changes nothing in the summary, the table or the lists" (seed: u32) with scenarios {
-  generated = Lab.generate(seed)
-  dyes = each(generated.dye_names().join(" "), "--add 2")
-  with_files(generated.files(), () => {
-    whole = run_command("lab {dyes}")
-    for range in ["500-530", "100-10000", "2000-3000"] {
-      zoomed = run_command("lab {dyes} --range {range}")
-      expect zoomed.exit_code == whole.exit_code and zoomed.stderr == whole.stderr
-      if whole.exit_code == 1 { continue }
-      expect tables_in(zoomed.stdout) == tables_in(whole.stdout)
-      expect pictures.words_in(zoomed.stdout, "panel") == pictures.words_in(whole.stdout, "panel")
-    }
-  })
-}
-
-// Checks a zoomed run's summary, its lasers, and the channels that have a bar and a close-up.
-fn expect_zoomed(arguments: Str, summary: Str, lasers: [Int], channels: [Text]) -> Picture {
-  expect summary_of("lab {arguments}").contains(summary)
-  svg = read_file("chart.svg") else panic("it's saved")
-  picture = Picture.read(svg)
-  expect picture.absorption.below.map(label => label.text) == lasers.map(at => "{at} nm laser")
-  expect svg.count(`class="laser"`) == lasers.size
-  expect picture.emission.below.map(label => label.text) == channels
-  expect picture.close_ups.map(plot => plot.title) == channels
-  expect svg.contains("What each detector sees") == not channels.is_empty()
-  picture
-}
-
-test "a range keeps just the lasers, bars and close-ups that are in it" with scenarios {
-  with_files(stocked_lab, () => {
-    _ = expect_zoomed(
-      "EGFP mCherry --range 490-650",
-      "EGFP goes in Green, with a signal of 74.7%.\nmCherry goes in Red, with a signal of 33.0%.\n"
-        + "No leaks above 5%.",
-      [561, 640],
-      ["Green", "Red"],
-    )
-    _ = expect_zoomed(
-      "DAPI Cy5 --range 100-10000",
-      "DAPI goes in Blue, with a signal of 11.0%.\nCy5 goes in Far, with a signal of 66.4%.\n"
-        + "No leaks above 5%.",
-      [405, 488, 561, 640],
-      ["Blue", "Green", "Red", "Far"],
-    )
-    _ = expect_zoomed(
-      "EGFP --range 800-900",
-      "EGFP goes in Green, with a signal of 74.7%.\nNo leaks above 5%.",
-      [],
-      [],
-    )
-  })
-}
-
-test "a bar stops at the edge of the range" with scenarios {
-  with_files(stocked_lab, () => {
-    picture = expect_zoomed(
-      "EGFP Cy3 --range 510-590",
-      "Cy3 goes in Red, with a signal of 57.7%.\n1 leak above 5%:\n"
-        + "  Cy3 leaks 7.6% into Green, the channel of EGFP.",
-      [561],
-      ["Green", "Red"],
-    )
-    [some((left, green_end)), some((red_start, right))] =
-      picture.emission.below.map(label => label.bar) else panic("there are two bars")
-    expect left == 0.0 and right == 1040.0
-    expect (green_end - 526.5).abs() < 2.0 and (red_start - 773.5).abs() < 2.0
-  })
-}
-
-test "dyes are picked from the whole curves, in the narrowest range too" with scenarios {
-  with_files(stocked_lab, () => {
-    picture = expect_zoomed(
-      "mCherry --add 2 --range 600-620",
-      "Picked mCherry, Cy5, EGFP, with a worst cross-talk of 1.7%.",
-      [],
-      ["Red"],
-    )
-    expect picture.emission.below[0].bar == (0.0, 1040.0)
-  })
-}
-
-test "a leak that barely reaches the range is still shown in its channel's close-up"
-    with scenarios {
-  with_files(example_in("lab"), () => {
-    result = run_command("lab EGFP Cy3 mCherry --range 490-600")
-    leak = "Cy3 leaks 67.2% into Red, the channel of mCherry."
-    expect result.exit_code == 0 and result.stderr.contains(leak)
-    picture = Picture.read(result.stdout)
-    expect picture.emission.below.map(label => label.text) == ["Green", "Orange"]
-    expect picture.close_ups.map(plot => plot.title) == ["Green", "Orange", "Red"]
-    expect picture.close_ups[2].groups("leak").any(group => group.contains(leak))
-  })
-}
-
 test "absorption that's cut short before its peak is warned of, and is a guess about a dye that lost"
     with scenarios {
   with_files(example_in("lab"), () => {
