@@ -1,9 +1,9 @@
 // Which channel each dye gets and what leaks, and how the three settings change that.
-import server/scenarios { run_command, write_file }
+import server/scenarios { read_file, run_command, write_file }
 import /src/labs { Lab }
 import /src/leaks { Limit }
 import /src/main { summary_of, with_files }
-import ./folders { all_lasers_lab, five_percent_lab, half_share_lab, two_dye_lab }
+import ./folders { all_lasers_lab, five_percent_lab, half_share_lab, three_dye_lab, two_dye_lab }
 
 test "the channels and the leaks are reported" with scenarios {
   with_files(two_dye_lab, () => {
@@ -31,6 +31,21 @@ test "a dye that's left out is named, with the reason and its leaks" with scenar
         Cy3 leaks 100.0% into Green, the channel of GFP.
 
       """
+  })
+}
+
+test "all three settings may be given at once" with scenarios {
+  with_files(three_dye_lab(), () => {
+    expect summary_of("lab DAPI EGFP Cy3 --limit 7.5 --min-signal 20 --min-share 60") == """
+      DAPI has no channel: none gets a signal of 20% from it.
+      EGFP goes in Green, with a signal of 74.7%.
+      Cy3 goes in Red, with a signal of 57.7%.
+      2 leaks above 7.5%:
+        Cy3 leaks 7.6% into Green, the channel of EGFP.
+        DAPI leaks 55.2% into Blue, which is unused.
+
+      """
+    expect read_file("chart.svg") is not none
   })
 }
 

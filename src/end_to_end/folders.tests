@@ -64,6 +64,11 @@ pub const stocked_lab: List<(Text, Text)> = [
   ("lab/dyes/mCherry/emission.csv", "nm,value\n300,0\n580,0\n610,100\n650,40\n700,0\n900,0\n"),
 ]
 
+// The same channels, with just Cy3, DAPI and EGFP.
+pub fn three_dye_lab() -> List<(Text, Text)> {
+  stocked_lab.filter(((path, _)) => not ["AF488", "Cy5", "mCherry"].any(dye => path.contains(dye)))
+}
+
 // One is all that sees A, and Two gets exactly half as much of B as One does.
 pub fn half_share_lab(passed: Str) -> List<(Text, Text)> {
   glow = "nm,value\n400,0\n580,0\n600,100\n620,0\n900,0\n"
@@ -94,6 +99,14 @@ pub fn five_percent_lab() -> List<(Text, Text)> {
 
   files
 }
+
+// The absorption has all three faults of a curve, and both channels have a filter that falls short.
+pub const short_curves_lab: List<(Text, Text)> = [
+  ("lab/channels.csv", "channel,lasers,filters\nBlue,405,lp\nGreen,488,lp\n"),
+  ("lab/filters/lp.csv", "nm,value\n400,0\n499,0\n500,0.9\n540,0.9\n"),
+  ("lab/dyes/A/absorption.csv", "nm,value\n420,2\n480,80\n490,100\n"),
+  ("lab/dyes/A/emission.csv", "nm,value\n300,0\n490,0\n510,100\n540,40\n580,0\n900,0\n"),
+]
 
 const example: [(Str, Str)] = embed "../../example/"
 

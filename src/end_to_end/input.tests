@@ -1,7 +1,7 @@
 // Which command lines and files are accepted, and how the others are refused.
 import server/scenarios { read_file, run_command, write_file }
 import /src/main { refused, summary_of, with_files }
-import ./folders { all_lasers_lab, example_in, two_dye_lab }
+import ./folders { all_lasers_lab, example_in, three_dye_lab, two_dye_lab }
 
 test "a limit that's out of range is refused" with scenarios {
   option = each(
@@ -27,6 +27,19 @@ test "a wrong choice of dyes is refused" with scenarios {
   })
 }
 
+test "with no dye named, those on offer are listed" with scenarios {
+  with_files(three_dye_lab(), () => {
+    expect run_command("lab") == refused("name the dyes to chart. The dyes are: Cy3, DAPI, EGFP")
+  })
+}
+
+test "a dye that's named again after another is refused, and there's no chart" with scenarios {
+  with_files(three_dye_lab(), () => {
+    expect run_command("lab EGFP Cy3 egfp -o chart.svg") == refused("EGFP is named twice")
+    expect read_file("chart.svg") is none
+  })
+}
+
 test "a file that's missing or wrong is named" with scenarios {
   with_files(two_dye_lab, () => {
     expect run_command("nowhere GFP") == refused("nowhere/channels.csv: no such file or folder")
@@ -35,6 +48,41 @@ test "a file that's missing or wrong is named" with scenarios {
       == refused("lab/dyes/GFP/emission.csv: line 2: \"x\" isn't a number")
     write_file("lab/channels.csv", "channel,lasers,filters\nBlue,405,blue\n")
     expect run_command("lab Cy3") == refused("lab/filters/blue.csv: no such file or folder")
+  })
+}
+
+test "a Dutch file may run from red to blue, with noise of exactly 5%" with scenarios {
+  with_files(three_dye_lab(), () => {
+    write_file("lab/channels.csv", "channel,lasers,filters\nGreen,488,green\n")
+    write_file(
+      "lab/dyes/EGFP/emission.csv",
+      "Golflengte;Emissie\n900;0\n550;0\n510;0,7\n480;-0,035\n450;0\n",
+    )
+    expect summary_of("lab EGFP")
+      == "EGFP goes in Green, with a signal of 75.0%.\nNo leaks above 5%.\n"
+    expect read_file("chart.svg") is not none
+  })
+}
+
+test "a reading that could be in thousands is refused, and there's no chart" with scenarios {
+  path = "lab/dyes/EGFP/emission.csv"
+  with_files(three_dye_lab(), () => {
+    write_file("lab/channels.csv", "channel,lasers,filters\nGreen,488,green\n")
+    write_file(path, "490;0\n510;25.000\n550;900\n580;0\n")
+    expect run_command("lab EGFP -o chart.svg")
+      == refused("{path}: line 2: 25.000 could mean 25000 or 25.0000. Write it as one of those")
+    expect read_file("chart.svg") is none
+  })
+}
+
+test "a curve in UTF-16 is refused, in the words that README.md gives" with scenarios {
+  (ending, message) = each(("\n", "isn't a number"), ("\r\n", "a CR isn't followed by an LF"))
+  var utf16: List<u8> = [0xff, 0xfe]
+  for byte in "nm,value{ending}500,1{ending}510,0{ending}".bytes { utf16.put_le16(byte) }
+  with_files(two_dye_lab, () => {
+    write_file("lab/dyes/GFP/emission.csv", utf16)
+    result = run_command("lab GFP")
+    expect result.exit_code == 2 and result.stderr.contains(message)
   })
 }
 

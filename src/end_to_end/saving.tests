@@ -6,7 +6,7 @@ import server/scenarios {
   CommandResult, main_host, read_file, read_file_bytes, run_command, write_file,
 }
 import /src/main { refused, summary_of, with_files }
-import ./folders { example_in, two_dye_lab }
+import ./folders { example_in, three_dye_lab, two_dye_lab }
 
 fn not_a_chart(out: Str) -> CommandResult { refused("{out} isn't a chart, so it wasn't replaced") }
 
@@ -25,6 +25,14 @@ test "the saved chart is the one that's printed" with scenarios {
     expect run_command("lab GFP Cy3 -o lab/chart.svg") == CommandResult { stderr: printed.stderr }
     expect read_file("lab/chart.svg") == printed.stdout
     expect run_command("lab GFP Cy3 -o nowhere/chart.svg").exit_code == 3
+  })
+}
+
+test "no folder is made for the chart" with scenarios {
+  with_files(three_dye_lab(), () => {
+    result = run_command("lab EGFP -o nowhere/chart.svg")
+    expect result.exit_code == 3 and result.stderr.contains("the chart wasn't written")
+    expect result.stdout == "" and read_file("nowhere/chart.svg") is none
   })
 }
 
@@ -48,6 +56,15 @@ test "the chart is never saved over a measurement" with scenarios {
     expect run_command("lab GFP -o ./{path}")
       == refused("the chart can't be saved among the measurements")
     expect read_file(path) == text
+  })
+}
+
+test "even an earlier chart isn't replaced among the measurements" with scenarios {
+  with_files(three_dye_lab(), () => {
+    write_file("lab/filters/old.svg", "<svg/>\n")
+    expect run_command("lab EGFP -o lab/filters/old.svg")
+      == refused("the chart can't be saved among the measurements")
+    expect read_file("lab/filters/old.svg") == "<svg/>\n"
   })
 }
 

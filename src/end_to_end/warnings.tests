@@ -3,7 +3,7 @@ import server/scenarios { read_file, run_command, write_file }
 import /src/labs { Lab, PlainCurve }
 import /src/main { guesses_about, summary_of, warnings_in, with_files }
 import /src/pictures { DrawnPlot, Picture, Point }
-import ./folders { all_lasers_lab, example_in }
+import ./folders { all_lasers_lab, example_in, short_curves_lab }
 
 // Checks that a line runs from `low` to `high`, as far as those are in the plot.
 fn expect_stretch(plot: DrawnPlot, line: [Point], low: F64, high: F64) {
@@ -67,6 +67,21 @@ test "absorption that's cut short before its peak is warned of, and is a guess a
       """
     expect run_command("lab mCherry").stdout.contains(" No leaks above 5%. 1 warning.<")
     expect summary_of("lab EGFP/mCherry").ends_with(guesses_about("mCherry"))
+  })
+}
+
+test "a curve's three warnings come in order, and a shared filter's comes once" with scenarios {
+  with_files(short_curves_lab, () => {
+    expect summary_of("lab A") == """
+      A goes in Green, with a signal of 81.4%.
+      No leaks above 5%.
+      Warning: The absorption of A was only measured from 420 to 490 nm. Below that it's held at 2.0%.
+      Warning: The absorption of A has no readings between 420 and 480 nm. It's taken to be a straight line there.
+      Warning: The absorption of A is highest at 490 nm, where its readings end. If it peaks beyond that, its signals are too high.
+      Warning: The transmission of lp was only measured from 400 to 540 nm. Above that it's held at 90.0%.
+
+      """
+    expect read_file("chart.svg") is not none
   })
 }
 
