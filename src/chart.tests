@@ -1,7 +1,7 @@
 import ./fixtures { band, channel, curve, dye }
 import ./leaks { Limit }
 import ./optics { Channel, Dye, Optics }
-import ./pictures
+import ./pictures { Picture, area_below }
 import ./signals { MinShare, MinSignal }
 
 fn chart_of(dyes: [Dye], channels: [Channel]) -> Text {
@@ -29,40 +29,14 @@ test "a name can't add markup" {
   expect not picture.contains("\u{1}")
 }
 
-// The corners of each shape that shades the leak with this description, first in the emission plot
-// and then in the channel's close-up.
-fn shades(picture: Str, description: Str) -> List<List<(F64, F64)>> {
-  parts = picture.split_text("<g class=\"leak\"><title>{description}</title>").list()
-  parts[1..].map(part => corners_after(part, `points="`))
-}
-
-fn corners_after(text: Str, marker: Str) -> List<(F64, F64)> {
-  rest = text.cut_text(marker).1 else panic("there's no {marker}")
-  rest.cut('"').0.words().map(pair => {
-    [some(x), some(y)] =
-      pair.split(',').map(number => number.to_float()) else panic("a bad point: {pair}")
-    (x, y)
-  })
-}
-
-fn area_within(corners: [(F64, F64)]) -> F64 {
-  var twice = 0.0
-  for i, (x, y) in corners {
-    (next_x, next_y) = corners[(i + 1) % corners.size]
-    twice += x * next_y - next_x * y
-  }
-
-  twice.abs() / 2.0
-}
-
 test "in a close-up, a leak's area is to the own dye's as the leak is to 100%" {
   channels = [channel("Green", [490], [band(470, 560)]), channel("Red", [550], [band(580, 700)])]
   report = Report.new(Optics.new([dye("GFP", 490, 520), dye("Cy3", 525, 580)], channels), 5, 1, 50)
   [leak] = report.leaks else panic("only Cy3 leaks")
-  picture = svg(report)
-  [_, shade] = shades(picture, report.describe_leak(leak)) else panic("it's shaded twice")
-  own_shape = picture.cut_text(`" fill="url(#rainbow2)" opacity`).0.cut_last('<').1 else ""
-  ratio = area_within(shade) / area_within(corners_after("{own_shape}\"", `points="`))
+  Picture { emission, close_ups, .. } = Picture.read(svg(report))
+  expect emission.shades(report.describe_leak(leak)).size == 1
+  [shade] = close_ups[0].shades(report.describe_leak(leak)) else panic("it's shaded once in Green")
+  ratio = area_below(shade) / area_below(close_ups[0].own_light())
   expect (ratio * 1000.0 - F64(leak.percent.units)).abs() < 3.0
 }
 
@@ -95,12 +69,14 @@ test "every leak is shaded, listed and marked in the table, and nothing else is"
   expect picture.count(`leak-cell"`) + picture.count(`harmless-cell"`) == report.leaks.size
   expect picture.count(`class="left-out"`) == report.assignment.left_out_count()
   expect not picture.contains("NaN") and not picture.contains("inf")
+
+  Picture { emission, close_ups, .. } = Picture.read(picture)
+  expect (close_ups + [emission]).all(plot => plot.width <= 1040.0 and plot.height <= 250.0)
   for leak in report.leaks {
     expect picture.contains("class=\"listed\" y=\"14\">{report.describe_leak(leak)}<")
-    shapes = shades(picture, report.describe_leak(leak))
-    expect shapes.size == 2
-    for corners in shapes {
-      expect corners.size >= 3 and corners.all(((x, y)) => 0.0 <= x <= 1040.0 and 0.0 <= y <= 250.0)
+    for plot in [emission, close_ups[leak.channel]] {
+      [shade] = plot.shades(report.describe_leak(leak)) else panic("it's shaded once in each")
+      expect shade.size >= 3 and shade.all(point => plot.has(point))
     }
   }
 }

@@ -4,7 +4,7 @@ import ./curve_files
 import ./fixtures
 import ./labs { Lab, PlainChannel, PlainCurve, PlainDye, integral }
 import ./leaks { Limit }
-import ./pictures { DrawnPlot, Picture, Point }
+import ./pictures { DrawnPlot, Picture, Point, area_below, expect_stretch, height_of }
 
 fn PlainCurve.curve(self) -> Curve {
   fixtures.curve(@kind, @points.map(((at, percent)) => (at, F64(percent) / 100.0)), @name)
@@ -22,32 +22,6 @@ fn Lab.report(self, limit: Limit) -> Report {
   })
 
   Report.new(Optics.new(dyes, channels), limit, 1, 0)
-}
-
-// The hatched shapes in the plot that are titled as this leak.
-fn shades(plot: DrawnPlot, report: Report, leak: Leak) -> List<List<Point>> {
-  plot.groups("leak")
-    .filter(
-      group => group.contains("<title>{report.describe_leak(leak)}</title>")
-        and group.contains("url(#hatch)")
-    )
-    .filter_map(group => plot.shape(group, `<polygon class="hatched" points`))
-}
-
-fn height_of(shape: [Point]) -> F64 { shape.map(point => point.level).max() else 0.0 }
-
-// In pixels times nanometers.
-fn area_below(shape: [Point], cut: F64 = 10_000.0) -> F64 {
-  var area = 0.0
-  for i in 1..shape.size {
-    (left, right) = (shape[i - 1], shape[i])
-    width = min(right.wavelength, cut) - left.wavelength
-    if width <= 0.0 { continue }
-    rise = (right.level - left.level) * width / (right.wavelength - left.wavelength)
-    area += width * (left.level + rise / 2.0)
-  }
-
-  area
 }
 
 // How far off an area may be: a strip half a pixel wide, and the rounding of heights to 0.1 pixel.
@@ -114,10 +88,10 @@ test "in the emission plot, a shade is the part of the dye's glow that leaks" (
   expect plot.groups("leak").size == report.leaks.size
   for leak in report.leaks {
     (dye, channel) = (lab.dyes[leak.dye], lab.channels[leak.channel])
-    [shade] = shades(plot, report, leak) else panic("it's shaded once")
+    [shade] = plot.shades(report.describe_leak(leak)) else panic("it's shaded once")
     expect_follows_light(plot, shade, dye, channel)
 
-    full_height = height_of(plot.shape(plot.groups("dye")[leak.dye], "<polyline points") else [])
+    full_height = height_of(plot.solid_line(plot.groups("dye")[leak.dye]))
     strongest = lab.channels.map(each => dye.excitation(each)).max() else 0.0
     expected = full_height * dye.passed(channel, plot) * dye.excitation(channel) / strongest
     expect_area(plot, shade, expected, slack(plot, shade) + expected / 1000.0)
@@ -136,15 +110,13 @@ test "a leak is shaded in its channel's close-up and no other, with an area to m
     channel = lab.channels[column]
     var lights = List<(Size, List<Point>)>()
     for leak in report.leaks.filter(leak => leak.channel == column) {
-      [shade] = shades(plot, report, leak) else panic("it's shaded once")
+      [shade] = plot.shades(report.describe_leak(leak)) else panic("it's shaded once")
       expect_follows_light(plot, shade, lab.dyes[leak.dye], channel)
       lights.push((leak.dye, shade))
     }
 
     expect plot.groups("leak").size == lights.size
-    if report.assignment.dye_in(column) is some(own) {
-      lights.push((own, plot.shape(plot.source, "</g>\n<polygon points") else panic("it's drawn")))
-    }
+    if report.assignment.dye_in(column) is some(own) { lights.push((own, plot.own_light())) }
 
     shares = lights.map(((row, _)) => {
       dye = lab.dyes[row]
@@ -188,7 +160,7 @@ test "a leak that's too faint or too narrow to draw to scale still has a shade, 
   [leak] = report.leaks else panic("GFP leaks into Red")
   picture = Picture.read(chart.svg(report))
   for plot in [picture.emission, picture.close_ups[1]] {
-    [shade] = shades(plot, report, leak) else panic("it's shaded once")
+    [shade] = plot.shades(report.describe_leak(leak)) else panic("it's shaded once")
     expect area_below(shade) / plot.pixel() > 3.9
     expect (shade[0].wavelength - low).abs() < column_width + 2.0 * plot.pixel()
     expect (shade[shade.size - 1].wavelength - high).abs() < column_width + 2.0 * plot.pixel()
@@ -202,7 +174,7 @@ fn expect_outlines_on_top(plot: DrawnPlot, report: Report) {
   last_hatch = tags.find_last_where(tag => tag.contains("url(#hatch)")) else return
   for leak in report.leaks {
     color = dye_color(report.optics.dyes[leak.dye])
-    for shade in shades(plot, report, leak) {
+    for shade in plot.shades(report.describe_leak(leak)) {
       expect tags[last_hatch..].any(
         tag => tag.contains("stroke=\"{color}\"") and plot.shape(tag, " points") == shade
       )
@@ -234,12 +206,10 @@ fn expect_uncropped(lab: Lab) {
   for column, plot in Picture.read(chart.svg(report)).close_ups {
     var lights = List<(Size, List<Point>)>()
     for leak in report.leaks {
-      for shade in shades(plot, report, leak) { lights.push((leak.dye, shade)) }
+      for shade in plot.shades(report.describe_leak(leak)) { lights.push((leak.dye, shade)) }
     }
 
-    if report.assignment.dye_in(column) is some(own) {
-      lights.push((own, plot.shape(plot.source, "</g>\n<polygon points") else panic("it's drawn")))
-    }
+    if report.assignment.dye_in(column) is some(own) { lights.push((own, plot.own_light())) }
 
     for (row, shape) in lights {
       (dye, channel) = (lab.dyes[row], lab.channels[column])
@@ -318,23 +288,14 @@ fn zoomed(report: Report, low: Int, high: Int) -> Picture {
 fn expect_cut_off(plot: DrawnPlot, low: Int, high: Int) {
   expect (plot.low - F64(low)).abs() < plot.pixel() and (plot.high - F64(high)).abs() < plot.pixel()
   for tag in plot.source.split('<') {
-    for point in plot.shape(tag, " points") else [] {
-      expect plot.low <= point.wavelength <= plot.high and 0.0 <= point.level <= plot.height
-    }
+    for point in plot.shape(tag, " points") else [] { expect plot.has(point) }
   }
 }
 
 // `scale` is the height of a level of 1, in pixels.
 fn expect_follows_curve(plot: DrawnPlot, group: Str, curve: PlainCurve, scale: F64) {
-  line = plot.shape(group, "<polyline points") else []
-  (from, to) = (max(F64(curve.low()), plot.low), min(F64(curve.high()), plot.high))
-  if line.is_empty() {
-    expect to - from < plot.pixel()
-    return
-  }
-
-  expect (line[0].wavelength - from).abs() < plot.pixel()
-  expect (line[line.size - 1].wavelength - to).abs() < plot.pixel()
+  line = plot.solid_line(group)
+  expect_stretch(plot, line, F64(curve.low()), F64(curve.high()))
   for point in line {
     nearby = [-1.0, 0.0, 1.0].map(side => {
       curve.level(
@@ -407,11 +368,11 @@ test "a zoomed plot shades the part of each leak that's in the range" (seed: u32
   for leak in report.leaks {
     (dye, channel) = (lab.dyes[leak.dye], lab.channels[leak.channel])
     if not dye.passes_within(channel, low, high) {
-      expect shades(plot, report, leak).is_empty()
+      expect plot.shades(report.describe_leak(leak)).is_empty()
       continue
     }
 
-    [shade] = shades(plot, report, leak) else panic("it's shaded once")
+    [shade] = plot.shades(report.describe_leak(leak)) else panic("it's shaded once")
     expect area_below(shade) > 0.0 and height_of(shade) >= 2.0
     strongest = lab.channels.map(each => dye.excitation(each)).max() else 0.0
     expected = 250.0 / 1.03 * dye.passed(channel, plot) * dye.excitation(channel) / strongest
@@ -434,7 +395,7 @@ test "a sliver of a leak at an edge is widened into the plot" {
   (low, high, left) = each((560, 700, 0.0), (400, 550, 1038.0))
   report = leaking_through("300,0\n549.99,0\n550,1\n560,1\n560.01,0\n900,0")
   plot = zoomed(report, low, high).emission
-  [shade] = shades(plot, report, report.leaks[0]) else panic("it's shaded once")
+  [shade] = plot.shades(report.describe_leak(report.leaks[0])) else panic("it's shaded once")
   expect shade.map(point => ((point.wavelength - plot.low) / plot.pixel()).round_to(1))
     == [left, left, left + 2.0, left + 2.0]
 }
@@ -527,7 +488,7 @@ fn expect_leaks_shown(report: Report, low: Int, high: Int) {
     expect pictures.words_in(svg, "listed").contains(report.describe_leak(leak))
     plot = close_ups.first_where(each => each.title == report.channel_name(leak.channel))
       else panic("{report.channel_name(leak.channel)} has no close-up")
-    [shade] = shades(plot, report, leak) else panic("it's shaded once")
+    [shade] = plot.shades(report.describe_leak(leak)) else panic("it's shaded once")
     expect area_below(shade) > 0.0 and height_of(shade) >= 2.0
   }
 }

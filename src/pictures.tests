@@ -62,6 +62,10 @@ fn labels_in(block: Str) -> List<DrawnLabel> {
 // How many nanometers a pixel is.
 pub fn DrawnPlot.pixel(self) -> F64 { (@high - @low) / @width }
 
+pub fn DrawnPlot.has(self, point: Point) -> Bool {
+  @low <= point.wavelength <= @high and 0.0 <= point.level <= @height
+}
+
 // The contents of each group of this class.
 pub fn DrawnPlot.groups(self, class: Str) -> List<Text> {
   after_each(@source, "<g class=\"{class}\"").map(group => Text(group.cut_text("</g>").0))
@@ -76,12 +80,71 @@ pub fn DrawnPlot.shape(self, source: Str, tag: Str) -> List<Point>? {
   })
 }
 
+// The solid line of a dye's or a filter's group, which is empty if none of it is in the plot.
+pub fn DrawnPlot.solid_line(self, group: Str) -> List<Point> {
+  @shape(group, "<polyline points") else []
+}
+
+pub fn DrawnPlot.dotted_line(self, group: Str) -> List<Point>? {
+  @shape(group, `<polyline class="guess" points`)
+}
+
+// The hatched shapes whose title is this description of a leak.
+pub fn DrawnPlot.shades(self, description: Str) -> List<List<Point>> {
+  @groups("leak")
+    .filter(
+      group => group.starts_with("><title>{description}</title>") and group.contains("url(#hatch)")
+    )
+    .filter_map(group => @shape(group, `<polygon class="hatched" points`))
+}
+
+// The light of a close-up's own dye, which is the shape that's filled with the plot's rainbow.
+pub fn DrawnPlot.own_light(self) -> List<Point> {
+  tag = after(@source, "</g>\n<polygon").cut('>').0
+  expect attribute(tag, "fill") == "url(#{attribute(@source, "id")})"
+  @shape(tag, " points") else panic("a polygon has points")
+}
+
+pub fn height_of(shape: [Point]) -> F64 { shape.map(point => point.level).max() else 0.0 }
+
+// In pixels times nanometers.
+pub fn area_below(shape: [Point], cut: F64 = 10_000.0) -> F64 {
+  var area = 0.0
+  for i in 1..shape.size {
+    (left, right) = (shape[i - 1], shape[i])
+    width = min(right.wavelength, cut) - left.wavelength
+    if width <= 0.0 { continue }
+    rise = (right.level - left.level) * width / (right.wavelength - left.wavelength)
+    area += width * (left.level + rise / 2.0)
+  }
+
+  area
+}
+
+// Checks that a line runs from `low` to `high`, as far as those are in the plot.
+pub fn expect_stretch(plot: DrawnPlot, line: [Point], low: F64, high: F64) {
+  (from, to) = (max(low, plot.low), min(high, plot.high))
+  if line.is_empty() {
+    expect to - from < plot.pixel()
+    return
+  }
+
+  expect (line[0].wavelength - from).abs() < plot.pixel()
+  expect (line[line.size - 1].wavelength - to).abs() < plot.pixel()
+}
+
 // The texts of this class as one, since a long sentence is wrapped.
 pub fn words_in(svg: Str, class: Str) -> Text {
   after_each(svg, "<text class=\"{class}\"")
     .map(text => after(text, ">").cut('<').0)
     .join(" ")
     .replace("&#39;", "'")
+}
+
+// The table of cross-talk, and the lists below it.
+pub fn tables_in(svg: Str) -> Text {
+  rest = svg.cut_text(">Cross-talk<").1 else panic("there's a table")
+  rest.split('<').filter(tag => not tag.starts_with("g transform")).join("<")
 }
 
 fn after(text: Str, marker: Str) -> Str {

@@ -2,29 +2,16 @@
 import server/scenarios { read_file, run_command, write_file }
 import /src/labs { Lab, PlainCurve }
 import /src/main { guesses_about, summary_of, warnings_in, with_files }
-import /src/pictures { DrawnPlot, Picture, Point }
+import /src/pictures { DrawnPlot, Picture, expect_stretch }
 import ./folders { all_lasers_lab, example_in, short_curves_lab }
-
-// Checks that a line runs from `low` to `high`, as far as those are in the plot.
-fn expect_stretch(plot: DrawnPlot, line: [Point], low: F64, high: F64) {
-  (from, to) = (max(low, plot.low), min(high, plot.high))
-  if line.is_empty() {
-    expect to - from < plot.pixel()
-    return
-  }
-
-  expect (line[0].wavelength - from).abs() < plot.pixel()
-  expect (line[line.size - 1].wavelength - to).abs() < plot.pixel()
-}
 
 // `group` draws the product of the curves. Its solid line hides the dotted one where both run.
 fn expect_outline(generated: Lab, plot: DrawnPlot, group: Str, factors: [PlainCurve]) {
   low = F64(factors.map(curve => curve.low()).max() else panic("there's a curve"))
   high = F64(factors.map(curve => curve.high()).min() else panic("there's a curve"))
-  solid = plot.shape(group, "<polyline points") else []
-  expect_stretch(plot, solid, low, high)
+  expect_stretch(plot, plot.solid_line(group), low, high)
 
-  dotted = plot.shape(group, `<polyline class="guess" points`)
+  dotted = plot.dotted_line(group)
   expect (dotted is not none) == factors.any(curve => generated.warning(curve) is not none)
   if dotted is some(line) {
     (needed_low, needed_high) = generated.needed(factors[0].kind)

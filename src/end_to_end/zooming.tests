@@ -2,14 +2,8 @@
 import server/scenarios { read_file, run_command }
 import /src/labs { Lab }
 import /src/main { summary_of, with_files }
-import /src/pictures { Picture }
+import /src/pictures { Picture, tables_in }
 import ./folders { example_in, stocked_lab }
-
-// The table of cross-talk, and the lists below it.
-fn tables_in(svg: Str) -> Text {
-  rest = svg.cut_text(">Cross-talk<").1 else panic("there's a table")
-  rest.split('<').filter(tag => not tag.starts_with("g transform")).join("<")
-}
 
 // Checks a zoomed run's summary, its lasers, and the channels that have a bar and a close-up.
 fn expect_zoomed(arguments: Str, summary: Str, lasers: [Int], channels: [Text]) -> Picture {
