@@ -82,7 +82,7 @@ fn lights_in(report: Report, channel: Size, shown: Span) -> List<Light> {
 fn card(report: Report, index: Size, shown: Span, width: F64) -> Block {
   channel = report.optics.channels[index]
   lights = lights_in(report, index, shown)
-  var span = overlay.band_of(channel, shown) else shown
+  var span = overlay.bar_within(channel, shown) else shown
   for light in lights {
     if traces.span_above(light.trace, 0.01) is some(lit) { span = span.joined(lit) }
     if traces.span_without_tails(light.trace, 0.004) is some(bulk) { span = span.joined(bulk) }

@@ -71,7 +71,7 @@ pub fn Plot.area(self, trace: [Sample]) -> Text {
 
 pub const least_size = 2.0
 
-// Where to center a mark from `left` to `right`, so that there's room to widen it to `least_size`.
+// Where to center a shade or a bar from `left` to `right`, which may be widened to `least_size`.
 pub fn Plot.middle(self, left: F64, right: F64) -> F64 {
   (middle, margin) = ((left + right) / 2.0, least_size / 2.0)
   if @is_zoomed { middle.clamp(margin, @width - margin) } else { middle }
@@ -140,23 +140,23 @@ fn Plot.tick_step(self) -> Int {
   (steps.first_where(step => range / F64(step) <= most_ticks) else 5000) * 1000
 }
 
-// `mark_width` is the width of a bar that's drawn above the text, or 0 for none.
-pub data Label { text: Text, x: F64, color: Text, mark_width: F64 = 0.0 }
+// `bar_width` is the width of a bar that's drawn above the text, or 0 for none.
+pub data Label { text: Text, x: F64, color: Text, bar_width: F64 = 0.0 }
 
 // Centers each label on its `x`, in the first row where it doesn't touch another.
 pub fn label_rows(labels: [Label]) -> Block {
   var row_ends = List<F64>(), parts = List<Html>()
-  row_height = if labels.any(label => label.mark_width > 0.0) { 26.0 } else { line_height }
+  row_height = if labels.any(label => label.bar_width > 0.0) { 26.0 } else { line_height }
   for label in labels.sorted_by(label => label.x) {
-    half = min(max(text_width(label.text), label.mark_width), page_width) / 2.0
+    half = min(max(text_width(label.text), label.bar_width), page_width) / 2.0
     center = label.x.clamp(half, page_width - half)
     row = row_ends.find_where(end => end + 6.0 <= center - half) else row_ends.size
     row_ends.grow_to(row + 1, 0.0)
     row_ends[row] = center + half
     top = F64(row) * row_height
-    if label.mark_width > 0.0 {
+    if label.bar_width > 0.0 {
       parts.push("""
-        <rect x="{px(label.x - label.mark_width / 2.0)}" y="{top + 2.0}" width="{px(label.mark_width)}" height="4" rx="2" fill="{label.color}"/>
+        <rect x="{px(label.x - label.bar_width / 2.0)}" y="{top + 2.0}" width="{px(label.bar_width)}" height="4" rx="2" fill="{label.color}"/>
         """)
     }
 

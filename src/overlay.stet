@@ -16,7 +16,7 @@ fn View.plot(self, id: Int, height: F64, top_level: F64) -> Plot {
 }
 
 // The wavelengths that the chart shows unless it's zoomed: every laser and absorption peak, all of
-// every dye's glow, and so of every leak, and the start of each channel's band.
+// every dye's glow, and so of every leak, and the start of each channel's bar.
 pub fn shown_span(optics: Optics) -> Span {
   var span = optics.laser_span
   for dye in optics.dyes {
@@ -24,20 +24,21 @@ pub fn shown_span(optics: Optics) -> Span {
   }
 
   for channel in optics.channels {
-    if band_of(channel, optics.window) is some(band) { span = span.joined(Span.at(band.low)) }
+    if bar_within(channel, optics.window) is some(bar) { span = span.joined(Span.at(bar.low)) }
   }
 
   Span { low: span.low - 30, high: span.high + 15 }
 }
 
-// Where a channel passes at least half of its best.
-pub fn band_of(channel: Channel, within: Span) -> Span? {
-  traces.span_above(traces.of_product(channel.filters, within), 0.5)
+// A channel's bar runs from the first wavelength where it passes half of its best to the last. This
+// looks no further than `span`, even for that best.
+pub fn bar_within(channel: Channel, span: Span) -> Span? {
+  traces.span_above(traces.of_product(channel.filters, span), 0.5)
 }
 
 // The part of a channel's bar that's in view. Its best may be far outside a zoomed one.
 pub fn View.bar_of(self, optics: Optics, channel: Channel) -> Span? {
-  if not @is_zoomed { return band_of(channel, @span) }
+  if not @is_zoomed { return bar_within(channel, @span) }
 
   // The view is traced by itself, so that its edges are read, and the bar is as fine as the plot.
   whole = optics.window.joined(@span)
@@ -45,8 +46,8 @@ pub fn View.bar_of(self, optics: Optics, channel: Channel) -> Span? {
   trace = parts.flat_map(part => traces.of_product(channel.filters, part))
 
   // Exactly half at an edge is enough, however it was rounded.
-  band = try traces.span_above(trace, 0.5 - 1e-12)
-  band.overlap(@span)
+  bar = try traces.span_above(trace, 0.5 - 1e-12)
+  bar.overlap(@span)
 }
 
 pub fn dye_color(dye: Dye) -> Text { palette.hex_of(dye.emission.peak()) }
@@ -73,21 +74,21 @@ pub fn absorption(report: Report, view: View) -> Block {
     "Absorption and lasers",
     "Each curve is scaled to its peak. A dotted line wasn't measured.",
   )
-  panel(title, names, plot, parts, lasers)
+  labeled_plot(title, names, plot, parts, lasers)
 }
 
 pub fn emission(report: Report, view: View) -> Block {
   plot = view.plot(id: 1, height: 250.0, top_level: 1.03)
-  var parts: List<Html> = [plot.frame()], bands = List<Label>()
+  var parts: List<Html> = [plot.frame()], bars = List<Label>()
   for channel in report.optics.channels {
     parts.push(filter_shape(plot, channel))
-    band = view.bar_of(report.optics, channel) else continue
-    (left, right) = (plot.x(band.low), plot.x(band.high))
-    bands.push(Label {
+    bar = view.bar_of(report.optics, channel) else continue
+    (left, right) = (plot.x(bar.low), plot.x(bar.high))
+    bars.push(Label {
       text: channel.name,
       x: plot.middle(left, right),
       color: "#c9d1e3",
-      mark_width: max(right - left, drawing.least_size),
+      bar_width: max(right - left, drawing.least_size),
     })
   }
 
@@ -104,7 +105,7 @@ pub fn emission(report: Report, view: View) -> Block {
     "Emission and channels",
     "Gray is what a channel's filters pass. Hatching is light that leaks into a wrong channel.",
   )
-  panel(title, names, plot, parts, bands)
+  labeled_plot(title, names, plot, parts, bars)
 }
 
 // Light that's any fainter counts as none, since scaling it up to be seen could overflow.
@@ -137,7 +138,7 @@ pub fn shading(plot: Plot, report: Report, leaked: [(Leak, List<Sample>)]) -> Ht
   Html.join(fills + edges)
 }
 
-fn panel(title: Block, above: [Label], plot: Plot, parts: [Html], below: [Label]) -> Block {
+fn labeled_plot(title: Block, above: [Label], plot: Plot, parts: [Html], below: [Label]) -> Block {
   body = Block { body: Html.join(parts), height: plot.height + axis_height }
   stacked([title, label_rows(above), body, label_rows(below)], 3.0)
 }

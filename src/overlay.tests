@@ -442,7 +442,7 @@ test "a bar still spans the dark between two bands, and a dark channel has none"
 
 // From the first to the last wavelength where the channel passes `share` of its best, to within
 // 0.05 nm.
-fn Lab.band(self, channel: PlainChannel, share: F64) -> (F64, F64)? {
+fn Lab.bar(self, channel: PlainChannel, share: F64) -> (F64, F64)? {
   (low, high) = @needed(:transmission)
   marks = List.filled_by(12_001, i => 300.0 + F64(i) / 20.0).filter(at => low <= at <= high)
   levels = marks.map(at => {
@@ -457,7 +457,7 @@ fn Lab.band(self, channel: PlainChannel, share: F64) -> (F64, F64)? {
   (marks[first], marks[last])
 }
 
-test "each bar is the channel's whole band, cut off at the edges" (seed: u32, zoom: Zoom) {
+test "each bar is the channel's whole one, cut off at the edges" (seed: u32, zoom: Zoom) {
   (lab, (low, high)) = (Lab.generate(seed), zoom.ends())
   plot = zoomed(lab.report(5), low, high).emission
   reach = 0.05 + 3.0 * plot.pixel()
@@ -468,13 +468,13 @@ test "each bar is the channel's whole band, cut off at the edges" (seed: u32, zo
     })
 
     // The best of a product is only sampled, so the bar lies between two that are nearly the same.
-    if lab.band(channel, 0.501) is some((first, last)) and first <= F64(high) and F64(low) <= last {
+    if lab.bar(channel, 0.501) is some((first, last)) and first <= F64(high) and F64(low) <= last {
       (from, to) = bar else panic("{channel.name} has no bar")
       expect from <= max(first, F64(low)) + reach and to >= min(last, F64(high)) - reach
     }
 
     if bar is some((from, to)) {
-      (first, last) = lab.band(channel, 0.499) else panic("{channel.name} is dark")
+      (first, last) = lab.bar(channel, 0.499) else panic("{channel.name} is dark")
       expect first - 0.05 <= F64(high) and F64(low) <= last + 0.05
       expect from >= first - reach and to <= last + reach
     }
