@@ -3,22 +3,26 @@ import markup
 import ./curves { Span }
 import ./detectors
 import ./drawing { Block, px, stacked }
-import ./overlay { View }
+import ./overlay
 import ./reports { Report }
 import ./tables
+import ./views { View }
 
 const style: Html = embed "style.html"
 const margin = 32.0
 
 // With a `range`, the two wide plots show just those wavelengths.
 pub fn svg(report: Report, range: Span? = none) -> Text {
-  span = overlay.shown_span(report.optics)
-  view = View { span: range else span, is_zoomed: range is not none }
+  whole_span = views.whole_span(report.optics)
+  view: View = if range is some(chosen) { :zoomed(chosen) } else { :whole(whole_span) }
   var blocks: List<Block> = [title(report)]
   if not report.preface.is_empty() { blocks.push(tables.panels(report)) }
   blocks.append([overlay.absorption(report, view), overlay.emission(report, view)])
-  channels = detectors.channels_in(report, view)
-  if not channels.is_empty() { blocks.push(detectors.close_ups(report, channels, span)) }
+  channels = view.close_up_channels(report)
+  if not channels.is_empty() {
+    blocks.push(detectors.close_ups(report, channels, whole_span))
+  }
+
   blocks.push(tables.crosstalk(report))
   blocks.append(tables.lists(report))
   page = stacked(blocks, 24.0)

@@ -4,42 +4,20 @@ import unicode
 import ./curves { Sample, Span }
 import ./drawing { Block, Plot, axis_height, heading, line_height, moved, page_width, stacked }
 import ./leaks { Leak }
-import ./overlay { View }
+import ./overlay
 import ./reports { Report }
 import ./traces
+import ./views
 
 const most_columns = 5
 const gap = 16.0
 
-// The channels that get a close-up. In a zoomed chart they're those with a bar, and those that a
-// leak goes into.
-pub fn channels_in(report: Report, view: View) -> List<Size> {
-  claim every channel in 0..report.optics.channels.size {
-    if not view.is_zoomed
-        or view.bar_of(report.optics, report.optics.channels[channel]) is not none {
-      result.has(channel)
-    }
-  }
-
-  // No range hides a leak.
-  claim every leak in report.leaks {
-    if leak.channel < report.optics.channels.size { result.has(leak.channel) }
-  }
-
-  optics = report.optics
-  List.filled_by(optics.channels.size, channel => Size(channel)).filter(channel => {
-    not view.is_zoomed
-      or view.bar_of(optics, optics.channels[channel]) is not none
-      or report.leaks.any(leak => leak.channel == channel)
-  })
-}
-
-// A close-up is the same, whichever others there are.
-pub fn close_ups(report: Report, channels: [Size], shown: Span) -> Block {
+// A close-up is the same, whichever others there are, and whether or not the chart is zoomed.
+pub fn close_ups(report: Report, channels: [Size], whole_span: Span) -> Block {
   count = report.optics.channels.size
   columns = max(count.ceil_div(count.ceil_div(most_columns)), 3)
   width = drawing.px((page_width + gap) / F64(columns) - gap)
-  cards = channels.map(channel => card(report, channel, shown, width))
+  cards = channels.map(channel => card(report, channel, whole_span, width))
 
   var rows: List<Block> = [
     heading(
@@ -64,7 +42,7 @@ pub fn close_ups(report: Report, channels: [Size], shown: Span) -> Block {
 data Light { dye: Size, leak: Leak?, trace: List<Sample> }
 
 // Each trace is scaled so that its area is the dye's cross-talk.
-fn lights_in(report: Report, channel: Size, shown: Span) -> List<Light> {
+fn lights_in(report: Report, channel: Size, whole_span: Span) -> List<Light> {
   var sources = List<(Size, Leak?)>()
   if report.assignment.dye_in(channel) is some(dye) { sources.push((dye, none)) }
   for leak in report.leaks {
@@ -74,15 +52,15 @@ fn lights_in(report: Report, channel: Size, shown: Span) -> List<Light> {
   sources.map(((dye, leak)) => {
     scale = report.optics.excitation(dye, channel)
       / (report.optics.emitted(dye) * F64(report.reference(dye)))
-    trace = traces.of_product(report.optics.light_path(dye, channel), shown)
+    trace = traces.of_product(report.optics.light_path(dye, channel), whole_span)
     Light { dye, leak, trace: traces.scaled(trace, scale) }
   })
 }
 
-fn card(report: Report, index: Size, shown: Span, width: F64) -> Block {
+fn card(report: Report, index: Size, whole_span: Span, width: F64) -> Block {
   channel = report.optics.channels[index]
-  lights = lights_in(report, index, shown)
-  var span = overlay.bar_within(channel, shown) else shown
+  lights = lights_in(report, index, whole_span)
+  var span = views.bar_within(channel, whole_span) else whole_span
   for light in lights {
     if traces.span_above(light.trace, 0.01) is some(lit) { span = span.joined(lit) }
     if traces.span_without_tails(light.trace, 0.004) is some(bulk) { span = span.joined(bulk) }

@@ -40,15 +40,18 @@ pub fn heading(title: Str, note: Str = "") -> Block {
   }
 }
 
+pub const usual_blends = 40
+
 // Maps wavelengths across, and levels from 0 to `top_level` upward. `id` is unique on the page.
-// A plot that `is_zoomed` has no spare wavelengths at its edges, so anything may be drawn there.
 pub data Plot {
   id: Int,
   span: Span,
   width: F64,
   height: F64,
   top_level: F64 = 1.0,
-  is_zoomed: Bool = false,
+  blends: Int = usual_blends,   // how many times its rainbow fades from one color to the next
+  numbers_edges: Bool = false,  // whether a round wavelength gets its number even at an edge
+  widens_inward: Bool = false,  // whether a thin shade or bar at an edge is kept inside the plot
 }
 
 pub fn Plot.x(self, wavelength: Nanometers) -> F64 {
@@ -74,7 +77,7 @@ pub const least_size = 2.0
 // Where to center a shade or a bar from `left` to `right`, which may be widened to `least_size`.
 pub fn Plot.middle(self, left: F64, right: F64) -> F64 {
   (middle, margin) = ((left + right) / 2.0, least_size / 2.0)
-  if @is_zoomed { middle.clamp(margin, @width - margin) } else { middle }
+  if @widens_inward { middle.clamp(margin, @width - margin) } else { middle }
 }
 
 // Like `area`, but at least `least_size` high and wide. A faint or narrow one would otherwise be
@@ -106,17 +109,14 @@ pub const axis_height = 24.0
 
 pub fn Plot.frame(self) -> Html {
   range = (@span.high - @span.low).units
-
-  // A range may be far wider than visible light, which needs a color every 10 nm or so.
-  blends = if @is_zoomed { max(range / 10_000, 40) } else { 40 }
-  stops = List.filled_by<Html>(blends + 1, i => {
-    color = palette.hex_of(@span.low + Nanometers.units(range * i / blends))
-    "<stop offset=\"{F64(i) / F64(blends)}\" stop-color=\"{color}\"/>"
+  stops = List.filled_by<Html>(@blends + 1, i => {
+    color = palette.hex_of(@span.low + Nanometers.units(range * i / @blends))
+    "<stop offset=\"{F64(i) / F64(@blends)}\" stop-color=\"{color}\"/>"
   })
 
   var ticks = List<Html>()
   step = @tick_step()
-  inset = if @is_zoomed { 0 } else { 1 }
+  inset = if @numbers_edges { 0 } else { 1 }
   for units in (@span.low.units + inset).round_up(step)..=@span.high.units - inset by step {
     x = @x(Nanometers.units(units))
     ticks.push("""

@@ -7,48 +7,7 @@ import ./optics { Channel, Dye, Optics }
 import ./palette
 import ./reports { Report }
 import ./traces
-
-// The wavelengths across the two plots, and whether they're a range that the visitor chose.
-pub data View { span: Span, is_zoomed: Bool }
-
-fn View.plot(self, id: Int, height: F64, top_level: F64) -> Plot {
-  Plot { id, span: @span, width: page_width, height, top_level, is_zoomed: @is_zoomed }
-}
-
-// The wavelengths that the chart shows unless it's zoomed: every laser and absorption peak, all of
-// every dye's glow, and so of every leak, and the start of each channel's bar.
-pub fn shown_span(optics: Optics) -> Span {
-  var span = optics.laser_span
-  for dye in optics.dyes {
-    span = span.joined(dye.glow()).joined(Span.at(dye.absorption.peak()))
-  }
-
-  for channel in optics.channels {
-    if bar_within(channel, optics.window) is some(bar) { span = span.joined(Span.at(bar.low)) }
-  }
-
-  Span { low: span.low - 30, high: span.high + 15 }
-}
-
-// A channel's bar runs from the first wavelength where it passes half of its best to the last. This
-// looks no further than `span`, even for that best.
-pub fn bar_within(channel: Channel, span: Span) -> Span? {
-  traces.span_above(traces.of_product(channel.filters, span), 0.5)
-}
-
-// The part of a channel's bar that's in view. Its best may be far outside a zoomed one.
-pub fn View.bar_of(self, optics: Optics, channel: Channel) -> Span? {
-  if not @is_zoomed { return bar_within(channel, @span) }
-
-  // The view is traced by itself, so that its edges are read, and the bar is as fine as the plot.
-  whole = optics.window.joined(@span)
-  parts = [Span { ..whole, high: @span.low }, @span, Span { ..whole, low: @span.high }]
-  trace = parts.flat_map(part => traces.of_product(channel.filters, part))
-
-  // Exactly half at an edge is enough, however it was rounded.
-  bar = try traces.span_above(trace, 0.5 - 1e-12)
-  bar.overlap(@span)
-}
+import ./views { View }
 
 pub fn dye_color(dye: Dye) -> Text { palette.hex_of(dye.emission.peak()) }
 
@@ -62,7 +21,7 @@ pub fn absorption(report: Report, view: View) -> Block {
 
   var lasers = List<Label>()
   for laser in Set.of(report.optics.channels.flat_map(channel => channel.lasers)) {
-    if not view.span.has(laser) { continue }
+    if not plot.span.has(laser) { continue }
     (x, color) = (plot.x(laser), palette.hex_of(laser))
     parts.push(
       "<line class=\"laser\" x1=\"{x}\" x2=\"{x}\" y2=\"{plot.height}\" stroke=\"{color}\"/>"
@@ -98,7 +57,7 @@ pub fn emission(report: Report, view: View) -> Block {
     names.push(Label { text: dye.name, x: plot.x(dye.emission.peak()), color: dye_color(dye) })
   }
 
-  leaked = report.leaks.filter_map(leak => (leak, try leaked_light(report.optics, leak, view.span)))
+  leaked = report.leaks.filter_map(leak => (leak, try leaked_light(report.optics, leak, plot.span)))
   parts.push(shading(plot, report, leaked))
 
   title = heading(
