@@ -1,6 +1,9 @@
 // Helpers that the tests share.
 import ./curves { Curve, Kind, Nanometers, Sample, Span }
-import ./optics { Channel, Dye }
+import ./labs { Lab, PlainCurve }
+import ./leaks { Limit }
+import ./optics { Channel, Dye, Optics }
+import ./reports { Report }
 import ./signals { MinShare, MinSignal, Signal, Signals }
 
 pub fn nm(whole: Int) -> Nanometers { Nanometers.units(whole * 1000) }
@@ -45,4 +48,23 @@ pub fn in_percent(rows: [List<Int>], minimum: Int = 1, share: Int = 0) -> Signal
     min_signal: MinSignal.units(minimum * 10),
     min_share: MinShare.units(share * 10),
   }
+}
+
+// The report on all of a lab's dyes, with no minimum share.
+pub fn report_on(lab: Lab, limit: Limit) -> Report {
+  dyes = lab.dyes.map(plain => Dye {
+    name: plain.name,
+    absorption: curve_of(plain.absorption),
+    emission: curve_of(plain.emission),
+  })
+
+  channels = lab.channels.map(plain => {
+    channel(plain.name, plain.lasers, plain.filters.map(filter => curve_of(filter)))
+  })
+
+  Report.new(Optics.new(dyes, channels), limit, 1, 0)
+}
+
+fn curve_of(plain: PlainCurve) -> Curve {
+  curve(plain.kind, plain.points.map(((at, percent)) => (at, F64(percent) / 100.0)), plain.name)
 }

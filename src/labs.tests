@@ -99,6 +99,13 @@ pub fn PlainDye.light(self, channel: PlainChannel, at: F64) -> F64 {
   light
 }
 
+// How much of that light there is from `low` to `high`.
+pub fn PlainDye.passed(self, channel: PlainChannel, low: F64, high: F64) -> F64 {
+  integral(@emission.low(), @emission.high(), at => {
+    if low <= at <= high { @light(channel, at) } else { 0.0 }
+  })
+}
+
 pub fn PlainDye.signal(self, channel: PlainChannel) -> F64 {
   passed = integral(@emission.low(), @emission.high(), at => @light(channel, at))
   @excitation(channel) * passed / @emitted()

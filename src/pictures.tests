@@ -1,4 +1,5 @@
 // Reads a chart back as its viewer would: a close-up by its title, and wavelengths from the axis.
+// It also measures the shapes that it finds.
 
 // `level` is a height above the axis, in pixels.
 pub data Point { wavelength: F64, level: F64 }
@@ -105,6 +106,20 @@ pub fn DrawnPlot.own_light(self) -> List<Point> {
   @shape(tag, " points") else panic("a polygon has points")
 }
 
+// The texts of this class as one, since a long sentence is wrapped.
+pub fn words_in(svg: Str, class: Str) -> Text {
+  after_each(svg, "<text class=\"{class}\"")
+    .map(text => after(text, ">").cut('<').0)
+    .join(" ")
+    .replace("&#39;", "'")
+}
+
+// The table of cross-talk, and the lists below it.
+pub fn tables_in(svg: Str) -> Text {
+  rest = svg.cut_text(">Cross-talk<").1 else panic("there's a table")
+  rest.split('<').filter(tag => not tag.starts_with("g transform")).join("<")
+}
+
 pub fn height_of(shape: [Point]) -> F64 { shape.map(point => point.level).max() else 0.0 }
 
 // In pixels times nanometers.
@@ -121,6 +136,23 @@ pub fn area_below(shape: [Point], cut: F64 = 10_000.0) -> F64 {
   area
 }
 
+// How far off an area may be: a strip half a pixel wide, and the rounding of heights to 0.1 pixel.
+pub fn slack(plot: DrawnPlot, shape: [Point]) -> F64 {
+  height_of(shape) * max(plot.pixel(), 1.0) / 2.0
+    + 0.05 * (shape[shape.size - 1].wavelength - shape[0].wavelength)
+}
+
+// A shade that would be under two pixels high or wide is enlarged to that.
+pub fn is_to_scale(plot: DrawnPlot, shape: [Point]) -> Bool {
+  width = (shape[shape.size - 1].wavelength - shape[0].wavelength) / plot.pixel()
+  height_of(shape) > 2.05 and width > 2.05
+}
+
+pub fn expect_area(plot: DrawnPlot, shade: [Point], expected: F64, tolerance: F64) {
+  expect area_below(shade) >= expected - tolerance
+  if is_to_scale(plot, shade) { expect area_below(shade) <= expected + tolerance }
+}
+
 // Checks that a line runs from `low` to `high`, as far as those are in the plot.
 pub fn expect_stretch(plot: DrawnPlot, line: [Point], low: F64, high: F64) {
   (from, to) = (max(low, plot.low), min(high, plot.high))
@@ -131,20 +163,6 @@ pub fn expect_stretch(plot: DrawnPlot, line: [Point], low: F64, high: F64) {
 
   expect (line[0].wavelength - from).abs() < plot.pixel()
   expect (line[line.size - 1].wavelength - to).abs() < plot.pixel()
-}
-
-// The texts of this class as one, since a long sentence is wrapped.
-pub fn words_in(svg: Str, class: Str) -> Text {
-  after_each(svg, "<text class=\"{class}\"")
-    .map(text => after(text, ">").cut('<').0)
-    .join(" ")
-    .replace("&#39;", "'")
-}
-
-// The table of cross-talk, and the lists below it.
-pub fn tables_in(svg: Str) -> Text {
-  rest = svg.cut_text(">Cross-talk<").1 else panic("there's a table")
-  rest.split('<').filter(tag => not tag.starts_with("g transform")).join("<")
 }
 
 fn after(text: Str, marker: Str) -> Str {
