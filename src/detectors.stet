@@ -4,8 +4,9 @@ import unicode
 import ./curves { Sample, Span }
 import ./drawing { Block, Plot, axis_height, heading, line_height, moved, page_width, stacked }
 import ./leaks { Leak }
-import ./overlay
+import ./palette
 import ./reports { Report }
+import ./shapes
 import ./traces
 import ./views
 
@@ -77,12 +78,12 @@ fn card(report: Report, index: Size, whole_span: Span, width: F64) -> Block {
     lights.map(light => traces.height(light.trace)).filter(height => height > 0.0).max() else 1.0
   light_plot = Plot { ..plot, top_level: tallest * 1.08 }
 
-  var parts: List<Html> = [plot.frame(), overlay.filter_shape(plot, channel)], key = List<Block>()
+  var parts: List<Html> = [plot.frame(), shapes.filter_shape(plot, channel)], key = List<Block>()
   var leaked = List<(Leak, List<Sample>)>()
   if not report.assignment.is_used(index) { key.push(key_line("Unused", "", width)) }
   for light in lights {
     trace = light.trace.filter(sample => plot.span.has(sample.wavelength))
-    color = overlay.dye_color(report.optics.dyes[light.dye])
+    color = palette.dye_color(report.optics.dyes[light.dye])
     if light.leak is some(leak) {
       leaked.push((leak, trace))
       key.push(
@@ -104,7 +105,7 @@ fn card(report: Report, index: Size, whole_span: Span, width: F64) -> Block {
     }
   }
 
-  parts.push(overlay.shading(light_plot, report, leaked))
+  parts.push(shapes.shading(light_plot, report, leaked))
 
   lasers = channel.lasers.map(laser => curves.number_text(laser)).join(" + ")
   title = Block {

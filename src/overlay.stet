@@ -1,21 +1,20 @@
 // The two wide plots: absorption against the lasers, and emission against the filters.
 import markup
-import ./curves { Curve, Sample, Span }
+import ./curves { Sample, Span }
 import ./drawing { Block, Label, Plot, axis_height, heading, label_rows, page_width, stacked }
 import ./leaks { Leak }
-import ./optics { Channel, Dye, Optics }
-import ./palette
+import ./optics { Optics }
+import ./palette { dye_color }
 import ./reports { Report }
+import ./shapes
 import ./traces
 import ./views { View }
-
-pub fn dye_color(dye: Dye) -> Text { palette.hex_of(dye.emission.peak()) }
 
 pub fn absorption(report: Report, view: View) -> Block {
   plot = view.plot(id: 0, height: 150.0, top_level: 1.04)
   var parts: List<Html> = [plot.frame()], names = List<Label>()
   for dye in report.optics.dyes {
-    parts.push(spectrum(plot, dye, dye.absorption, 0.22))
+    parts.push(shapes.spectrum(plot, dye, dye.absorption, 0.22))
     names.push(Label { text: dye.name, x: plot.x(dye.absorption.peak()), color: dye_color(dye) })
   }
 
@@ -40,7 +39,7 @@ pub fn emission(report: Report, view: View) -> Block {
   plot = view.plot(id: 1, height: 250.0, top_level: 1.03)
   var parts: List<Html> = [plot.frame()], bars = List<Label>()
   for channel in report.optics.channels {
-    parts.push(filter_shape(plot, channel))
+    parts.push(shapes.filter_shape(plot, channel))
     bar = view.bar_of(report.optics, channel) else continue
     (left, right) = (plot.x(bar.low), plot.x(bar.high))
     bars.push(Label {
@@ -53,12 +52,12 @@ pub fn emission(report: Report, view: View) -> Block {
 
   var names = List<Label>()
   for dye in report.optics.dyes {
-    parts.push(spectrum(plot, dye, dye.emission, 0.42))
+    parts.push(shapes.spectrum(plot, dye, dye.emission, 0.42))
     names.push(Label { text: dye.name, x: plot.x(dye.emission.peak()), color: dye_color(dye) })
   }
 
   leaked = report.leaks.filter_map(leak => (leak, try leaked_light(report.optics, leak, plot.span)))
-  parts.push(shading(plot, report, leaked))
+  parts.push(shapes.shading(plot, report, leaked))
 
   title = heading(
     "Emission and channels",
@@ -84,51 +83,7 @@ fn leaked_light(optics: Optics, leak: Leak, span: Span) -> List<Sample>? {
   if traces.height(light) >= faintest { light } else { none }
 }
 
-// Hatching dims what's under it, so the outlines come after all of it.
-pub fn shading(plot: Plot, report: Report, leaked: [(Leak, List<Sample>)]) -> Html {
-  var fills = List<Html>(), edges = List<Html>()
-  for (leak, trace) in leaked {
-    points = plot.visible_area(traces.trimmed(trace))
-    title = report.describe_leak(leak)
-    fills.push("<g class=\"leak\"><title>{title}</title>{drawing.hatched(points)}</g>\n")
-    edges.push(drawing.edge(points, dye_color(report.optics.dyes[leak.dye])))
-  }
-
-  Html.join(fills + edges)
-}
-
 fn labeled_plot(title: Block, above: [Label], plot: Plot, parts: [Html], below: [Label]) -> Block {
   body = Block { body: Html.join(parts), height: plot.height + axis_height }
   stacked([title, label_rows(above), body, label_rows(below)], 3.0)
-}
-
-fn spectrum(plot: Plot, dye: Dye, curve: Curve, opacity: F64) -> Html {
-  fill = plot.rainbow(traces.of_product([curve], plot.span), opacity)
-  "{fill}<g class=\"dye\" stroke=\"{dye_color(dye)}\">{outline(plot, [curve])}</g>\n"
-}
-
-pub fn filter_shape(plot: Plot, channel: Channel) -> Html {
-  area = plot.area(traces.of_product(channel.filters, plot.span))
-  "<g class=\"filter\"><polygon points=\"{area}\"/>{outline(plot, channel.filters)}</g>\n"
-}
-
-// Draws the product of the curves, with dots wherever one of them is a guess.
-fn outline(plot: Plot, factors: [Curve]) -> Html {
-  var low = plot.span.low, high = plot.span.high, lines = List<Html>()
-  for factor in factors {
-    low = max(low, factor.measured.low)
-    high = min(high, factor.measured.high)
-  }
-
-  if factors.any(factor => factor.span != factor.measured) {
-    lines.push(
-      "<polyline class=\"guess\" points=\"{plot.line(traces.of_product(factors, plot.span))}\"/>"
-    )
-  }
-
-  if low <= high {
-    lines.push("<polyline points=\"{plot.line(traces.of_product(factors, Span { low, high }))}\"/>")
-  }
-
-  Html.join(lines)
 }

@@ -1,6 +1,7 @@
-// The color of each wavelength, lightened to show on a dark page.
+// The color of each wavelength and each dye, lightened to show on a dark page.
 import colors { Color }
 import ./curves { Nanometers }
+import ./optics { Dye }
 
 data Stop { wavelength: Nanometers, rgb: [F64; 3] }
 
@@ -34,6 +35,9 @@ pub fn color_of(wavelength: Nanometers) -> Color {
 
 // As #rrggbb, since some programs that open SVG don't know #rrggbbaa.
 pub fn hex_of(wavelength: Nanometers) -> Text { "#{Int(color_of(wavelength).rgba >> 8).hex(6)}" }
+
+// A dye has the color of its glow.
+pub fn dye_color(dye: Dye) -> Text { hex_of(dye.emission.peak()) }
 
 test "blue, green and red light look so, and invisible light still has a color" {
   (blue, green, red) = (color_of(450), color_of(520), color_of(650))

@@ -3,7 +3,7 @@ import markup
 import unicode/wrapping
 import ./drawing { Block, heading, line_height, moved, page_width, px, stacked, text_width }
 import ./leaks
-import ./overlay
+import ./palette
 import ./reports { Report }
 import ./signals
 
@@ -75,7 +75,7 @@ fn grid(report: Report, channels: [Size], left: F64, column_width: F64) -> Block
 
   for index, dye in report.optics.dyes {
     (top, title) = (F64(index + 1) * row_height, row_title(report, index))
-    color = overlay.dye_color(dye)
+    color = palette.dye_color(dye)
     parts.push("<text class=\"name\" y=\"{top + 18.0}\" fill=\"{color}\">{title}</text>")
     for column, channel in channels {
       body = drawn(cell(report, index, channel), column_width)

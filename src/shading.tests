@@ -3,9 +3,12 @@ import ./chart
 import ./curve_files
 import ./fixtures { report_on }
 import ./labs { Lab, PlainChannel, PlainCurve, PlainDye, integral }
+import ./optics { Dye, Optics }
+import ./palette { dye_color }
 import ./pictures {
   DrawnPlot, Picture, Point, area_below, expect_area, height_of, is_to_scale, slack,
 }
+import ./reports { Report }
 
 // A trace is thinned to a thousand columns across the chart, which here spans under 650 nm. So even
 // in a close-up, it can leave the axis this much before the light begins.
