@@ -1,6 +1,6 @@
 // The least that a panel can cost, worked out from some of its dyes, before any has a channel.
-import ./leaks { Limit }
 import ./planning { Cost }
+import ./settings { Settings }
 import ./signals { Signals }
 
 // Two sums, neither of which is more than the panel's cost. `by_channel` is close when nearly every
@@ -30,8 +30,8 @@ pub type Bounds {
 }
 
 // There has to be a panel of this size.
-pub fn Bounds.new(signals: Signals, limit: Limit, size: Size) -> Bounds {
-  seats = List.filled_by(signals.dye_count(), dye => seats_for(signals, dye, limit))
+pub fn Bounds.new(signals: Signals, settings: Settings, size: Size) -> Bounds {
+  seats = List.filled_by(signals.dye_count(), dye => seats_for(signals, dye, settings))
   usable = Set.of(seats.flat_map(own => own.map(seat => seat.channel))).keys()
 
   // A channel's price is the least that any dye costs in it. A panel pays at least the lowest
@@ -60,12 +60,12 @@ pub fn Bounds.new(signals: Signals, limit: Limit, size: Size) -> Bounds {
   Bounds { base: Bound { by_channel: base }, shares, seats }
 }
 
-fn seats_for(signals: Signals, dye: Size, limit: Limit) -> List<Seat> {
-  (row, needed) = (signals.by_dye[dye], signals.needed(dye))
+fn seats_for(signals: Signals, dye: Size, settings: Settings) -> List<Seat> {
+  (row, needed) = (signals.by_dye[dye], signals.needed(dye, settings))
   var seats = List<Seat>()
   for channel, own in row {
     if own < needed { continue }
-    excess = row.map(signal => planning.excess(signal, own, limit))
+    excess = row.map(signal => planning.excess(signal, own, settings.limit))
     seats.push(Seat { channel, dimness: planning.dimness(own), excess })
   }
 

@@ -1,11 +1,10 @@
 import ./fixtures { band, channel, curve, dye }
-import ./leaks { Limit }
 import ./optics { Channel, Dye, Optics }
 import ./pictures { Picture, area_below }
-import ./signals { MinShare, MinSignal }
+import ./settings { Limit, MinShare, MinSignal, Settings }
 
 fn chart_of(dyes: [Dye], channels: [Channel]) -> Text {
-  svg(Report.new(Optics.new(dyes, channels), 5, 1, 50))
+  svg(Report.new(Optics.new(dyes, channels), Settings {}))
 }
 
 test "the chart names each dye, laser and channel, and gives a dye the color of its glow" {
@@ -31,7 +30,8 @@ test "a name can't add markup" {
 
 test "in a close-up, a leak's area is to the own dye's as the leak is to 100%" {
   channels = [channel("Green", [490], [band(470, 560)]), channel("Red", [550], [band(580, 700)])]
-  report = Report.new(Optics.new([dye("GFP", 490, 520), dye("Cy3", 525, 580)], channels), 5, 1, 50)
+  report =
+    Report.new(Optics.new([dye("GFP", 490, 520), dye("Cy3", 525, 580)], channels), Settings {})
   [leak] = report.leaks else panic("only Cy3 leaks")
   Picture { emission, close_ups, .. } = Picture.read(svg(report))
   expect emission.shades(report.describe_leak(leak)).size == 1
@@ -62,7 +62,7 @@ test "every leak is shaded, listed and marked in the table, and nothing else is"
   limit: Limit,
   min_share: MinShare,
 ) {
-  report = Report.new(setup.optics(), limit, 1, min_share)
+  report = Report.new(setup.optics(), Settings { limit, min_share })
   picture = svg(report)
   expect picture.count(`class="leak"`) == 2 * report.leaks.size
   expect picture.count(`class="listed"`) == report.leaks.size
@@ -86,7 +86,7 @@ test "the chart names each dye that's left out, with the true reason" (
   min_signal: MinSignal,
   min_share: MinShare,
 ) {
-  report = Report.new(setup.optics(), 5, min_signal, min_share)
+  report = Report.new(setup.optics(), Settings { min_signal, min_share })
   minimum = min_signal.text().without_trailing_zeros()
   var sentences = List<Text>()
   for dye, row in report.signals.by_dye {

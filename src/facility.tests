@@ -4,13 +4,14 @@ import system { FakeDisk }
 import ./curves { Kind }
 import ./labs { Lab, PlainChannel, PlainCurve, PlainDye }
 import ./reports { Report }
+import ./settings { Settings }
 import ./signals { full_signal }
 
 with Fs, Disk, FileInfo, FileControl = FakeDisk.new()
 
 fn report_on(lab: Lab, csv: fn(PlainCurve) -> Text) -> Report {
   for (path, text) in lab.files_written_by(csv) { Fs.files[path] = copy text.bytes }
-  Report.new(load("lab", lab.dye_names()), 5, 1, 50)
+  Report.new(load("lab", lab.dye_names()), Settings {})
 }
 
 test "each signal is what a plain calculation gets from the files" (seed: u32) {

@@ -1,10 +1,11 @@
 // Helpers that the tests share.
 import ./curves { Curve, Kind, Nanometers, Sample, Span }
 import ./labs { Lab, PlainCurve }
-import ./leaks { Limit }
 import ./optics { Channel, Dye, Optics }
 import ./reports { Report }
-import ./signals { MinShare, MinSignal, Signal, Signals }
+import ./requests { Request }
+import ./settings { Limit, Percent, Settings }
+import ./signals { Signal, Signals }
 
 pub fn nm(whole: Int) -> Nanometers { Nanometers.units(whole * 1000) }
 
@@ -40,13 +41,21 @@ pub fn channel(name: Str, lasers: [Int], filters: [Curve]) -> Channel {
 }
 
 // Has a row for each dye, and a column for each channel.
-pub fn in_percent(rows: [List<Int>], minimum: Int = 1, share: Int = 0) -> Signals {
+pub fn in_percent(rows: [List<Int>]) -> Signals {
   by_dye = rows.map(row => row.map(percent => Signal(percent * 1_000_000)))
-  Signals {
-    by_dye,
-    channel_count: rows[0].size,
-    min_signal: MinSignal.units(minimum * 10),
-    min_share: MinShare.units(share * 10),
+  Signals { by_dye, channel_count: rows[0].size }
+}
+
+// With these, any channel that gets the minimum signal suits a dye.
+pub const any_share = Settings { min_share: 0 }
+
+pub fn whole_percent(number: Int) -> Percent { Percent.units(number * 10) }
+
+pub fn settings_of(request: Request) -> Settings {
+  Settings {
+    limit: whole_percent(request.limit),
+    min_signal: whole_percent(request.minimum),
+    min_share: whole_percent(request.share),
   }
 }
 
@@ -62,7 +71,7 @@ pub fn report_on(lab: Lab, limit: Limit) -> Report {
     channel(plain.name, plain.lasers, plain.filters.map(filter => curve_of(filter)))
   })
 
-  Report.new(Optics.new(dyes, channels), limit, 1, 0)
+  Report.new(Optics.new(dyes, channels), Settings { ..any_share, limit })
 }
 
 fn curve_of(plain: PlainCurve) -> Curve {

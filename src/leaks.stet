@@ -1,24 +1,23 @@
 // Cross-talk, and which of it is above the limit.
 import ./assignments { Assignment }
-import ./signals { Percent, Signal, Signals, full_signal }
-
-pub type Limit = Percent where 0 <= it <= 100
+import ./settings { Limit, Percent, Settings }
+import ./signals { Signal, Signals, floor, full_signal }
 
 pub data Leak { dye: Size, channel: Size, percent: Percent }
 
 // What a dye's cross-talk is a percentage of. That's its signal in its own channel, or if it has
 // none, in its brightest. A dye that nothing sees is measured against the minimum signal, or a
 // trace of it would count as 100%.
-pub fn reference(signals: Signals, dye: Size, own: Size?) -> Signal {
+pub fn reference(signals: Signals, dye: Size, own: Size?, settings: Settings) -> Signal {
   claim if own is some(channel) { result == signals.by_dye[dye][channel] }
   claim if own is none {
-    result >= signals.floor() and every signal in signals.by_dye[dye] { result >= signal }
+    result >= floor(settings) and every signal in signals.by_dye[dye] { result >= signal }
   }
 
-  claim if own is none { result == signals.floor() or signals.by_dye[dye].has(result) }
+  claim if own is none { result == floor(settings) or signals.by_dye[dye].has(result) }
 
   if own is some(channel) { return signals.by_dye[dye][channel] }
-  var brightest = signals.floor()
+  var brightest = floor(settings)
   for signal in signals.by_dye[dye] { brightest = max(brightest, signal) }
   brightest
 }
@@ -59,36 +58,48 @@ pub fn crosstalk(signal: Signal, reference: Signal) -> Percent {
   Percent.units(if is_more { nearest + 1 } else { nearest })
 }
 
-spec fn is_leak(signals: Signals, own: Size?, limit: Limit, dye: Size, channel: Size) -> Bool {
-  own != channel and is_above(limit, signals.by_dye[dye][channel], reference(signals, dye, own))
+spec fn is_leak(
+  signals: Signals,
+  own: Size?,
+  settings: Settings,
+  dye: Size,
+  channel: Size,
+) -> Bool {
+  own != channel
+    and is_above(
+      settings.limit,
+      signals.by_dye[dye][channel],
+      reference(signals, dye, own, settings),
+    )
 }
 
 spec fn is_listed(found: [Leak], dye: Int, channel: Int) -> Bool {
   any leak in found { leak.dye == dye and leak.channel == channel }
 }
 
-spec fn has_its_percent(leak: Leak, signals: Signals, own: Size?) -> Bool {
+spec fn has_its_percent(leak: Leak, signals: Signals, own: Size?, settings: Settings) -> Bool {
   if leak.channel >= signals.channel_count { return false }
-  (signal, whole) = (signals.by_dye[leak.dye][leak.channel], reference(signals, leak.dye, own))
+  (signal, whole) =
+    (signals.by_dye[leak.dye][leak.channel], reference(signals, leak.dye, own, settings))
   whole >= full_signal / 1000 and leak.percent == crosstalk(signal, whole)
 }
 
 // Returns the leaks above the limit, largest first, with those into unused channels last.
-pub fn find(signals: Signals, assignment: Assignment, limit: Limit) -> List<Leak> {
+pub fn find(signals: Signals, assignment: Assignment, settings: Settings) -> List<Leak> {
   require assignment.channel_of.size == signals.by_dye.size
   require assignment.channel_count == signals.channel_count
 
   claim every dye in 0..signals.by_dye.size {
     every channel in 0..signals.channel_count {
       is_listed(result, dye, channel)
-        == is_leak(signals, assignment.channel_of[dye], limit, dye, channel)
+        == is_leak(signals, assignment.channel_of[dye], settings, dye, channel)
     }
   }
 
   // Each has the right percentage.
   claim every leak in result {
     leak.dye < signals.by_dye.size
-      and has_its_percent(leak, signals, assignment.channel_of[leak.dye])
+      and has_its_percent(leak, signals, assignment.channel_of[leak.dye], settings)
   }
 
   // Whatever the limit, nobody is left unaware that a dye is brighter in a wrong channel. Only a
@@ -96,7 +107,7 @@ pub fn find(signals: Signals, assignment: Assignment, limit: Limit) -> List<Leak
   claim every dye, row in signals.by_dye {
     every channel, signal in row {
       if assignment.channel_of[dye] is some(own) and signal > row[own] {
-        is_listed(result, dye, channel) or (limit == 100 and signal == row[own] + 1)
+        is_listed(result, dye, channel) or (settings.limit == 100 and signal == row[own] + 1)
       }
     }
   }
@@ -105,26 +116,29 @@ pub fn find(signals: Signals, assignment: Assignment, limit: Limit) -> List<Leak
   for dye in 0..signals.by_dye.size {
     invariant every leak in found { leak.dye < dye }
 
-    found.append(leaks_from(signals, dye, assignment.channel_of[dye], limit))
+    found.append(leaks_from(signals, dye, assignment.channel_of[dye], settings))
   }
 
   found.sort_by(leak => (not assignment.is_used(leak.channel), -leak.percent.units))
   found
 }
 
-fn leaks_from(signals: Signals, dye: Size, own: Size?, limit: Limit) -> List<Leak> {
-  claim every leak in result { leak.dye == dye and has_its_percent(leak, signals, own) }
-  claim every channel in 0..signals.channel_count {
-    is_listed(result, dye, channel) == is_leak(signals, own, limit, dye, channel)
+fn leaks_from(signals: Signals, dye: Size, own: Size?, settings: Settings) -> List<Leak> {
+  claim every leak in result {
+    leak.dye == dye and has_its_percent(leak, signals, own, settings)
   }
 
-  whole = reference(signals, dye, own)
+  claim every channel in 0..signals.channel_count {
+    is_listed(result, dye, channel) == is_leak(signals, own, settings, dye, channel)
+  }
+
+  whole = reference(signals, dye, own, settings)
   var found = List<Leak>()
   for channel, signal in signals.by_dye[dye] {
     invariant every leak in found { leak.dye == dye and leak.channel < channel }
 
     percent = crosstalk(signal, whole)
-    if own != channel and percent > limit { found.push(Leak { dye, channel, percent }) }
+    if own != channel and percent > settings.limit { found.push(Leak { dye, channel, percent }) }
   }
 
   found

@@ -3,7 +3,8 @@ import ./fixtures { in_percent }
 fn leaks_of(rows: [List<Int>], channel_of: [Size?], limit: Limit) -> List<(Size, Size, Percent)> {
   var assignment = Assignment.empty(rows.size, rows[0].size)
   for dye, own in channel_of { assignment.set(dye, own) }
-  find(in_percent(rows), assignment, limit).map(leak => (leak.dye, leak.channel, leak.percent))
+  find(in_percent(rows), assignment, Settings { limit })
+    .map(leak => (leak.dye, leak.channel, leak.percent))
 }
 
 test "a leak is measured against the dye's own channel, and the largest comes first" {
@@ -25,8 +26,9 @@ test "a dye with no channel leaks into every channel that sees it" {
 }
 
 test "a trace of a dye that nothing sees isn't a large leak" {
-  faint = Signals { by_dye: [[10_000, 0]], channel_count: 2, min_signal: 1, min_share: 50 }
-  expect find(faint, Assignment.empty(1, 2), 0) == [Leak { dye: 0, channel: 0, percent: 1 }]
+  faint = Signals { by_dye: [[10_000, 0]], channel_count: 2 }
+  expect find(faint, Assignment.empty(1, 2), Settings { limit: 0, min_signal: 1 })
+    == [Leak { dye: 0, channel: 0, percent: 1 }]
 }
 
 test "leaks that spoil another dye's picture come before those into unused channels" {

@@ -6,26 +6,29 @@ import io
 import system
 import ./chart
 import ./facility { Offer }
-import ./leaks { Limit }
 import ./optics { Optics }
 import ./picking
 import ./ranges { Range }
 import ./reports { Report }
+import ./settings { Limit, MinShare, MinSignal, Settings, defaults }
 import ./sheets { Mistake }
-import ./signals { MinShare, MinSignal }
 
 type PlaceCount = Int where it >= 1
 
 // Assigns fluorescent dyes to a microscope's channels, and charts their spectra and leaks as SVG.
 data Options {
-  folder: cli.File,           // the folder with channels.csv, filters/ and dyes/
-  dyes: List<Text>,           // a dye in the sample, or alternatives to pick from, as in Cy3/Cy5
-  add: PlaceCount?,           // how many more dyes to pick, from all that are on offer
-  range: Range?,              // the nanometers to zoom the chart to, as in 490-650
-  out: cli.File?,             // where to save the chart, in place of printing it
-  limit: Limit = 5,           // the percentage of cross-talk above which it's a leak
-  min_signal: MinSignal = 1,  // the percentage of a dye's light that its channel has to see
-  min_share: MinShare = 50,   // the percentage of a dye's brightest signal that its channel needs
+  folder: cli.File,  // the folder with channels.csv, filters/ and dyes/
+  dyes: List<Text>,  // a dye in the sample, or alternatives to pick from, as in Cy3/Cy5
+  add: PlaceCount?,  // how many more dyes to pick, from all that are on offer
+  range: Range?,     // the nanometers to zoom the chart to, as in 490-650
+  out: cli.File?,    // where to save the chart, in place of printing it
+
+  // the percentage of cross-talk above which it's a leak
+  limit: Limit = defaults.limit,
+  // the percentage of a dye's light that its channel has to see
+  min_signal: MinSignal = defaults.min_signal,
+  // the percentage of a dye's brightest signal that its channel needs
+  min_share: MinShare = defaults.min_share,
 }
 
 Options is cli.Cli {
@@ -40,6 +43,10 @@ Options is cli.Cli {
 }
 
 fn Options.has_choice(self) -> Bool { @add is not none or @dyes.any(dye => dye.contains("/")) }
+
+fn Options.settings(self) -> Settings {
+  Settings { limit: @limit, min_signal: @min_signal, min_share: @min_share }
+}
 
 type Input = sample(Optics) | offer(Offer)
 
@@ -57,12 +64,12 @@ claim before io.save_or_print(out, _) {
   }
 }
 
-// The report is on what was read, with the limits on the command line.
-claim before Report.new(optics, limit, min_signal, min_share) {
+// The report is on what was read, with the settings on the command line.
+claim before Report.new(optics, settings) {
   any cli.read<Options>(_, _, _, _, _) returned options {
-    limit == options.limit
-      and min_signal == options.min_signal
-      and min_share == options.min_share
+    settings.limit == options.limit
+      and settings.min_signal == options.min_signal
+      and settings.min_share == options.min_share
       and (options.has_choice() or any facility.load(_, dyes) returned loaded {
         dyes == options.dyes and identical(loaded, optics)
       })
@@ -70,7 +77,7 @@ claim before Report.new(optics, limit, min_signal, min_share) {
 }
 
 // If there's a choice, it's among what was read for the places on the command line.
-claim before picking.pick(offer, _, _, _, _) {
+claim before picking.pick(offer, _, _) {
   any cli.read<Options>(_, _, _, _, _) returned options {
     any facility.load_offer(_, arguments, added) returned loaded {
       arguments == options.dyes and added == (options.add else 0) and identical(loaded, offer)
@@ -111,10 +118,9 @@ fn main() -> u8 {
     }
   }
 
-  Options { limit, min_signal, min_share, .. } = options
   report = match take input {
-    :sample(optics) => Report.new(optics, limit, min_signal, min_share)
-    :offer(offer) => picking.pick(offer, limit, min_signal, min_share) catch e {
+    :sample(optics) => Report.new(optics, options.settings())
+    :offer(offer) => picking.pick(offer, options.settings()) catch e {
       for warning in e.warnings { io.print_error("Warning: {warning}") }
       return stop(1, e.message)
     }

@@ -1,10 +1,11 @@
 // Finds the best panels: a different dye in each place, and a channel for every one.
 import ./assignments { Assignment }
 import ./bounds { Bound, Bounds }
-import ./leaks { Limit }
+import ./leaks
 import ./places as placing { Place }
 import ./planning { Cost }
-import ./signals { Percent, Signals }
+import ./settings { Percent, Settings }
+import ./signals { Signals }
 
 // `dyes` are in place order. `worst` is the largest cross-talk into a channel that the panel uses.
 pub data Panel { dyes: List<Size>, cost: Cost, ranks: List<Size>, worst: Percent }
@@ -23,8 +24,8 @@ const most_panels = 4
 pub const default_steps = 1_000_000_000
 
 // Whether its dyes fill the places and, when they're named, all get a channel, at its cost.
-spec fn is_panel(panel: Panel, places: [Place], signals: Signals, limit: Limit) -> Bool {
-  plan = planning.plan(signals.of_dyes(panel.dyes), limit)
+spec fn is_panel(panel: Panel, places: [Place], signals: Signals, settings: Settings) -> Bool {
+  plan = planning.plan(signals.of_dyes(panel.dyes), settings)
   placing.are_filled(places, panel.dyes)
     and not plan.assignment.channel_of.has(none)
     and panel.cost == plan.cost
@@ -34,18 +35,18 @@ spec fn is_panel(panel: Panel, places: [Place], signals: Signals, limit: Limit) 
 pub fn rank(
   places: [Place],
   signals: Signals,
-  limit: Limit,
+  settings: Settings,
   steps: Int = default_steps,
 ) -> Ranking {
   claim if succeeds {
-    every panel in result.panels { is_panel(panel, places, signals, limit) }
+    every panel in result.panels { is_panel(panel, places, signals, settings) }
   }
 
   // This takes no search, so there's a panel however soon that stops.
-  start = placing.fill(places, signals)
+  start = placing.fill(places, signals, settings)
   if start.size < places.size { fail NoPanel { filled: start.size } }
 
-  bounds = Bounds.new(signals, limit, places.size)
+  bounds = Bounds.new(signals, settings, places.size)
   open = List.filled_by(places.size, at => Open {
     at,
     candidates: places[at].filter_map(dye => Candidate { dye, share: try bounds.shares[dye] }),
@@ -55,7 +56,7 @@ pub fn rank(
     places,
     rank_of: places.map(place => List.filled_by(signals.dye_count(), dye => place.find(dye))),
     signals,
-    limit,
+    settings,
     bounds,
     current: start,
     steps_left: steps,
@@ -88,14 +89,14 @@ type Search {
   places: [Place],
   rank_of: List<List<Size?>>,  // by place and then by dye
   signals: read Signals,
-  limit: Limit,
+  settings: Settings,
   bounds: read Bounds,
   current: List<Size>,
   best: List<Panel> = [],
   has_best_plans: Bool = true,
   steps_left: Int,
 }
-  claim every panel in @best { is_panel(panel, @places, @signals, @limit) }
+  claim every panel in @best { is_panel(panel, @places, @signals, @settings) }
 
 fn Search.run(edit self, open: [Open]) {
   @try_greedy(open)
@@ -213,21 +214,22 @@ fn Search.consider(edit self, dyes: [Size]) {
 
   if @is_listed(dyes) { return }
   sample = @signals.of_dyes(dyes)
-  plan = planning.plan(sample, @limit)
+  plan = planning.plan(sample, @settings)
   @steps_left -= 3 * plan.steps_taken + dyes.size * dyes.size * sample.channel_count
   if plan.assignment.left_out_count() > 0 { return }
   if not plan.is_best { @has_best_plans = false }
 
   ranks = placing.ranks(@places, dyes)
-  @best.push(Panel { dyes, cost: plan.cost, ranks, worst: worst(sample, plan.assignment) })
+  worst = worst_crosstalk(sample, plan.assignment, @settings)
+  @best.push(Panel { dyes, cost: plan.cost, ranks, worst })
   @best.sort_by(panel => (panel.cost, panel.ranks[..]))
   @best.truncate(most_panels)
 }
 
-fn worst(signals: Signals, assignment: Assignment) -> Percent {
+fn worst_crosstalk(signals: Signals, assignment: Assignment, settings: Settings) -> Percent {
   var largest: Percent = 0
   for dye, own in assignment.channel_of {
-    whole = leaks.reference(signals, dye, own)
+    whole = leaks.reference(signals, dye, own, settings)
     for channel, signal in signals.by_dye[dye] {
       if own != channel and assignment.is_used(channel) {
         largest = max(largest, leaks.crosstalk(signal, whole))

@@ -1,21 +1,23 @@
-import ./fixtures { in_percent }
+import ./fixtures { any_share, in_percent, settings_of }
 import ./requests { Request }
 
 fn Request.ranked(self, steps: Int = default_steps) -> Ranking {
-  rank(@places, in_percent(@rows, @minimum, @share), Limit.units(@limit * 10), steps)
+  rank(@places, in_percent(@rows), settings_of(self), steps)
 }
 
 fn Ranking.dyes(self) -> List<List<Size>> { @panels.map(panel => panel.dyes) }
 
 test "a dimmer dye is picked to escape a leak, but only one that's above the limit" {
   estimates = in_percent([[50, 0], [8, 80], [0, 40]])
-  expect rank([[0], [1, 2]], estimates, 9.9).dyes() == [[0, 2], [0, 1]]
-  expect rank([[0], [1, 2]], estimates, 10).dyes() == [[0, 1], [0, 2]]
+  expect rank([[0], [1, 2]], estimates, Settings { ..any_share, limit: 9.9 }).dyes()
+    == [[0, 2], [0, 1]]
+  expect rank([[0], [1, 2]], estimates, Settings { ..any_share, limit: 10 }).dyes()
+    == [[0, 1], [0, 2]]
 }
 
 test "a tie goes to the alternative that's written first, in the earliest place" {
   twins = in_percent([[50, 0], [50, 0], [0, 50], [0, 50]])
-  expect rank([[1, 0], [2, 3]], twins, 5).dyes() == [[1, 2], [1, 3], [0, 2], [0, 3]]
+  expect rank([[1, 0], [2, 3]], twins, any_share).dyes() == [[1, 2], [1, 3], [0, 2], [0, 3]]
 }
 
 // Returns whether the search said that no panel is better.
@@ -57,6 +59,7 @@ test "a few panels of many dyes aren't too many, however their dyes could be arr
   }))
 
   twenty = List.filled_by(20, dye => Size(dye))
-  ranking = rank(List.filled(20, twenty) + [[0, 20]], in_percent(rows), 5, steps: 10_000_000)
+  ranking =
+    rank(List.filled(20, twenty) + [[0, 20]], in_percent(rows), any_share, steps: 10_000_000)
   expect ranking.is_best and ranking.dyes() == [twenty + [20]]
 }

@@ -1,11 +1,11 @@
 // Picks a visitor's dyes from those on offer, and says why.
 import ./facility { Offer }
-import ./leaks { Limit }
 import ./optics { Optics }
 import ./panels { Panel }
 import ./places { Place }
 import ./reports { Report }
-import ./signals { MinShare, MinSignal, Signals }
+import ./settings { Settings }
+import ./signals { Signals }
 
 // There's no panel, and so no report to put the warnings in.
 pub data NothingToPick { message: Text, warnings: List<Text> }
@@ -16,25 +16,18 @@ spec fn adds_to(report: Report, named: Report) -> Bool {
   identical(report.optics, named.optics)
     and report.signals == named.signals
     and report.assignment == named.assignment
-    and report.limit == named.limit
+    and report.settings == named.settings
     and report.leaks == named.leaks
     and report.warnings.starts_with(named.warnings)
 }
 
 // Returns the report on the best panel's dyes.
-pub fn pick(
-  offer: Offer,
-  limit: Limit,
-  min_signal: MinSignal,
-  min_share: MinShare,
-  steps: Int = panels.default_steps,
-) -> Report {
+pub fn pick(offer: Offer, settings: Settings, steps: Int = panels.default_steps) -> Report {
   // It's the report that naming the best panel's dyes gives, with a preface and more warnings.
   claim if succeeds {
     any panels.rank(_, _, _, _) returned ranking {
       any optics_of(_, dyes) returned optics {
-        dyes == ranking.panels[0].dyes
-          and adds_to(result, Report.new(optics, limit, min_signal, min_share))
+        dyes == ranking.panels[0].dyes and adds_to(result, Report.new(optics, settings))
       }
     }
   }
@@ -49,14 +42,12 @@ pub fn pick(
   // A dye's signals don't depend on what else is in the sample.
   estimates = Signals {
     by_dye: List.filled_by(offer.dyes.size, dye => {
-      Signals.estimate(optics_of(offer, [dye]), min_signal, min_share).by_dye[0]
+      Signals.estimate(optics_of(offer, [dye])).by_dye[0]
     }),
     channel_count: offer.channels.size,
-    min_signal,
-    min_share,
   }
 
-  ranking = panels.rank(places_of(offer), estimates, limit, steps) catch e {
+  ranking = panels.rank(places_of(offer), estimates, settings, steps) catch e {
     wanted = i128(offer.named.size) + offer.added
     fail NothingToPick {
       message: "no panel gives every dye a channel: at most {e.filled} of {wanted} get one",
@@ -65,7 +56,7 @@ pub fn pick(
   }
 
   picked = ranking.panels[0].dyes
-  var report = Report.new(optics_of(offer, picked), limit, min_signal, min_share)
+  var report = Report.new(optics_of(offer, picked), settings)
   var warnings = choice_warnings(offer, picked, report.warnings)
   if not ranking.is_best { warnings.push(too_many) }
 

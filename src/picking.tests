@@ -17,7 +17,7 @@ test "the warnings about the choice follow the others in order, and are charted 
     skipped: ["D was skipped: it's broken"],
   }
 
-  report = pick(offer, 5, 1, 50, steps: 0)
+  report = pick(offer, Settings {}, steps: 0)
   expect report.warnings[0].starts_with("The emission of C was only measured")
   expect report.warnings[1..] == [
     "D was skipped: it's broken",
@@ -26,5 +26,5 @@ test "the warnings about the choice follow the others in order, and are charted 
   ]
   expect pictures.words_in(chart.svg(report), "warning") == report.warnings.join(" ")
   expect chart.svg(report).contains(" 4 warnings.<")
-  expect pick(offer, 5, 1, 50).warnings == report.warnings[..3]
+  expect pick(offer, Settings {}).warnings == report.warnings[..3]
 }

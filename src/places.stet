@@ -1,5 +1,6 @@
 // Which dye takes which place. A dye is its row in the signals.
 import graph
+import ./settings { Settings }
 import ./signals { Signals }
 
 // The dyes that may fill a place, in the order that they were written.
@@ -13,7 +14,7 @@ pub fn are_filled(places: [Place], dyes: [Size]) -> Bool {
 
 // Fills as many places as can be filled at once, with different dyes that can each have a channel
 // that suits them. Returns the dyes in place order.
-pub fn fill(places: [Place], signals: Signals) -> List<Size> {
+pub fn fill(places: [Place], signals: Signals, settings: Settings) -> List<Size> {
   // A unit flows through a place, a dye and a channel. A dye is two nodes with one edge between
   // them, so that it's only used once.
   (source, sink, first_place) = (0, 1, 2)
@@ -29,7 +30,7 @@ pub fn fill(places: [Place], signals: Signals) -> List<Size> {
   }
 
   for dye, row in signals.by_dye {
-    (entry, needed) = (first_dye + 2 * dye, signals.needed(dye))
+    (entry, needed) = (first_dye + 2 * dye, signals.needed(dye, settings))
     edges.push((entry, entry + 1))
     for channel, signal in row {
       if signal >= needed { edges.push((entry + 1, first_channel + channel)) }

@@ -1,13 +1,13 @@
-import ./fixtures { in_percent }
+import ./fixtures { any_share, in_percent, settings_of }
 import ./requests { Request, ways }
 
 test "a dye that two channels suit still fills only one place" {
-  expect fill([[0], [0, 1]], in_percent([[50, 50], [0, 0]])) == [0]
+  expect fill([[0], [0, 1]], in_percent([[50, 50], [0, 0]]), any_share) == [0]
 }
 
 test "as many places are filled as can be, and if that's all of them, by a panel" (seed: u32) {
   request = Request.generate(seed)
-  dyes = fill(request.places, in_percent(request.rows, request.minimum, request.share))
+  dyes = fill(request.places, in_percent(request.rows), settings_of(request))
   expect dyes.size == request.most_filled()
   expect not request.assignments(dyes).is_empty()
   if dyes.size == request.places.size { expect ways(request.places).has(dyes) }

@@ -1,7 +1,8 @@
 // Chooses a channel for each dye.
 import graph
 import ./assignments { Assignment }
-import ./leaks { Limit }
+import ./leaks
+import ./settings { Limit, Settings }
 import ./signals { Signal, Signals, full_signal }
 
 // `is_best` is false if the search ran out of steps before it had ruled out every other assignment.
@@ -13,33 +14,33 @@ const default_steps = 100_000_000
 
 // This works out the percentages for itself, and doesn't ask `needed` as the search does. Each
 // signal has been rounded, by at most half a unit, and that isn't held against a channel.
-spec fn is_suitable(signals: Signals, dye: Int, own: Size?) -> Bool {
+spec fn is_suitable(signals: Signals, settings: Settings, dye: Int, own: Size?) -> Bool {
   channel = own else return true
   0 <= dye < signals.by_dye.size
     and channel < signals.channel_count
-    and signals.by_dye[dye][channel] * 1000 >= signals.min_signal.units * full_signal
+    and signals.by_dye[dye][channel] * 1000 >= settings.min_signal.units * full_signal
     and every other in signals.by_dye[dye] {
-      (2 * signals.by_dye[dye][channel] + 1) * 1000 >= signals.min_share.units * (2 * other - 1)
+      (2 * signals.by_dye[dye][channel] + 1) * 1000 >= settings.min_share.units * (2 * other - 1)
     }
 }
 
 // Whether it's an assignment of these dyes to these channels, and each dye's channel gets at least
 // the minimum signal from it, and the minimum share of what any other channel gets.
-pub spec fn is_allowed(assignment: Assignment, signals: Signals) -> Bool {
+pub spec fn is_allowed(assignment: Assignment, signals: Signals, settings: Settings) -> Bool {
   assignment.channel_of.size == signals.by_dye.size
     and assignment.channel_count == signals.channel_count
-    and every dye, own in assignment.channel_of { is_suitable(signals, dye, own) }
+    and every dye, own in assignment.channel_of { is_suitable(signals, settings, dye, own) }
 }
 
 // Chooses by three things, in this order: the most dyes with a channel that suits them, the least
 // cross-talk above the limit in the channels that are used, and the brightest signals.
-pub fn plan(signals: Signals, limit: Limit, steps: Int = default_steps) -> Plan {
-  claim is_allowed(result.assignment, signals)
+pub fn plan(signals: Signals, settings: Settings, steps: Int = default_steps) -> Plan {
+  claim is_allowed(result.assignment, signals, settings)
 
-  start = brightest(signals)
+  start = brightest(signals, settings)
   var search = Search {
     signals,
-    limit,
+    settings,
     current: start,
     best: start,
     best_cost: Cost {},
@@ -61,12 +62,12 @@ pub fn plan(signals: Signals, limit: Limit, steps: Int = default_steps) -> Plan 
 
 // Gives as many dyes as possible a channel. Among the ways to do that, it takes the one whose
 // signals have the largest product, which no dye can win by being brighter than the others.
-fn brightest(signals: Signals) -> Assignment {
-  claim is_allowed(result, signals)
+fn brightest(signals: Signals, settings: Settings) -> Assignment {
+  claim is_allowed(result, signals, settings)
 
   var costs = List<u32>()
   for dye, row in signals.by_dye {
-    needed = signals.needed(dye)
+    needed = signals.needed(dye, settings)
     for signal in row {
       // The solver pairs up all it can, so an unsuited pair has to outweigh any sum of the others.
       costs.push(if signal >= needed { u32(dimness(signal)) } else { u32.max_value() })
@@ -75,7 +76,7 @@ fn brightest(signals: Signals) -> Assignment {
 
   var assignment = Assignment.empty(signals.dye_count(), signals.channel_count)
   for dye, pick in graph.min_cost_assignment(signals.dye_count(), signals.channel_count, costs) {
-    if pick is some(channel) and signals.by_dye[dye][channel] >= signals.needed(dye) {
+    if pick is some(channel) and signals.by_dye[dye][channel] >= signals.needed(dye, settings) {
       // allow(slow-guard): the library does not claim that its picks differ, so this checks it.
       assignment.set(dye, Int(channel))
     }
@@ -116,13 +117,13 @@ type OutOfSteps {}
 // counts if its channel is used, so what one dye costs depends on where the others are.
 type Search {
   signals: read Signals,
-  limit: Limit,
+  settings: Settings,
   current: Assignment,
   best: Assignment,
   best_cost: Cost,
   steps_left: Int,
 }
-  claim is_allowed(@current, @signals) and is_allowed(@best, @signals)
+  claim is_allowed(@current, @signals, @settings) and is_allowed(@best, @signals, @settings)
 
 fn Search.outcome(self, steps_given: Int, is_best: Bool) -> Plan {
   Plan { assignment: @best, cost: @best_cost, is_best, steps_taken: steps_given - @steps_left }
@@ -158,13 +159,13 @@ fn Search.explore(edit self, dye: Size, so_far: Cost, spare: Int) {
 // Returns what can be done with a dye once the first `decided` dyes are decided, cheapest first.
 fn Search.choices(edit self, dye: Size, decided: Size, spare: Int) -> List<Choice> {
   claim if succeeds {
-    every choice in result { is_suitable(@signals, dye, choice.own) }
+    every choice in result { is_suitable(@signals, @settings, dye, choice.own) }
   }
 
   @steps_left -= (decided + 1) * (@signals.channel_count + 1)
   if @steps_left < 0 { fail OutOfSteps {} }
 
-  needed = @signals.needed(dye)
+  needed = @signals.needed(dye, @settings)
   var choices = List<Choice>()
   for channel, signal in @signals.by_dye[dye] {
     if signal >= needed and not @current.is_used(channel) {
@@ -193,5 +194,9 @@ fn Search.added_cost(self, dye: Size, own: Size?, decided: Size) -> Cost {
 }
 
 fn Search.excess(self, dye: Size, own: Size?, channel: Size) -> Int {
-  excess(@signals.by_dye[dye][channel], leaks.reference(@signals, dye, own), @limit)
+  excess(
+    @signals.by_dye[dye][channel],
+    leaks.reference(@signals, dye, own, @settings),
+    @settings.limit,
+  )
 }

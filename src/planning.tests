@@ -1,9 +1,9 @@
 import random
-import ./fixtures { in_percent }
-import ./signals { MinShare, MinSignal }
+import ./fixtures { any_share, in_percent, whole_percent }
+import ./settings { MinShare, MinSignal }
 
-fn channels_for(rows: [List<Int>], limit: Limit = 5, share: Int = 0) -> List<Size?> {
-  plan(in_percent(rows, 1, share), limit).assignment.channel_of
+fn channels_for(rows: [List<Int>], limit: Limit = 5, share: MinShare = 0) -> List<Size?> {
+  plan(in_percent(rows), Settings { limit, min_share: share }).assignment.channel_of
 }
 
 test "each dye gets the channel that sees it best" {
@@ -29,21 +29,15 @@ test "a dye is left out if it has no usable channel, or if they've run out" {
 test "a channel is usable at exactly the minimum signal, and not just below it" {
   (min_signal, least) =
     each((MinSignal(0.1), 100_000), (MinSignal(2.5), 2_500_000), (MinSignal(100), 100_000_000))
-  estimates = Signals {
-    by_dye: [[least, 0], [0, least - 1]],
-    channel_count: 2,
-    min_signal,
-    min_share: 50,
-  }
-
-  expect plan(estimates, 5).assignment.channel_of == [0, none]
+  estimates = Signals { by_dye: [[least, 0], [0, least - 1]], channel_count: 2 }
+  expect plan(estimates, Settings { min_signal }).assignment.channel_of == [0, none]
 }
 
 // Whether a dye moves to a dimmer channel, to make room for one that only its brightest sees.
 fn moves(brightest: Signal, dimmer: Signal, min_share: MinShare) -> Bool {
   by_dye: List<List<Signal>> = [[brightest, dimmer], [full_signal, 0]]
-  plan(Signals { by_dye, channel_count: 2, min_signal: 0.1, min_share }, 5).assignment.channel_of
-    == [1, 0]
+  settings = Settings { min_signal: 0.1, min_share }
+  plan(Signals { by_dye, channel_count: 2 }, settings).assignment.channel_of == [1, 0]
 }
 
 test "a channel suits at exactly the minimum share, however the signals were rounded" (
@@ -82,16 +76,18 @@ test "no dye moves to escape cross-talk of exactly the limit, however the signal
     signal => signal.round().to_int()
   ) else panic("they're small")
 
+  settings = Settings { ..any_share, limit: Limit.units(tenths) }
+
   // As in `wide_or_narrow`, only a leak drives the first dye out of its wide channel.
   for (leaked, channel) in [(part, 0), (part + 3, 1)] {
     by_dye: List<List<Signal>> = [[60_000_000, 30_000_000, 0], [leaked, 0, whole]]
-    estimates = Signals { by_dye, channel_count: 3, min_signal: 1, min_share: 0 }
-    expect plan(estimates, Limit.units(tenths)).assignment.channel_of == [Size(channel), 2]
+    estimates = Signals { by_dye, channel_count: 3 }
+    expect plan(estimates, settings).assignment.channel_of == [Size(channel), 2]
   }
 }
 
 test "a search that runs out of steps says so, and still places every dye" (steps: u8) {
-  result = plan(in_percent(wide_or_narrow), 5, steps)
+  result = plan(in_percent(wide_or_narrow), any_share, steps)
   expect result.assignment.left_out_count() == 0
   if result.is_best { expect result.assignment.channel_of == [1, 2] }
   if steps == 0 { expect not result.is_best }
@@ -163,7 +159,13 @@ test "no assignment beats the one that's chosen" (
     dyes,
     dye => List.filled_by(channels, channel => percents[cells[dye * 5 + channel]]),
   )
-  chosen = plan(in_percent(rows, minimum, share), Limit.units(limit * 10))
+  settings = Settings {
+    limit: whole_percent(limit),
+    min_signal: whole_percent(minimum),
+    min_share: whole_percent(share),
+  }
+
+  chosen = plan(in_percent(rows), settings)
   expect chosen.is_best
   (left_out, excess, product) = plain_score(
     rows, chosen.assignment.channel_of, limit, minimum, share,
@@ -213,7 +215,8 @@ test "in a larger sample, as many dyes as possible get a channel, wherever the s
     if not make_room(sees, dye, edit holders, edit tried) { left_out += 1 }
   }
 
+  settings = Settings { min_signal: whole_percent(minimum), min_share: whole_percent(share) }
   for steps in [0, 3000, 100_000] {
-    expect plan(in_percent(rows, minimum, share), 5, steps).assignment.left_out_count() == left_out
+    expect plan(in_percent(rows), settings, steps).assignment.left_out_count() == left_out
   }
 }

@@ -1,43 +1,38 @@
 // All that a run found out, and the sentences that say it.
 import ./assignments { Assignment }
-import ./leaks { Leak, Limit }
+import ./leaks { Leak }
 import ./optics { Optics }
 import ./planning
-import ./signals { MinShare, MinSignal, Percent, Signal, Signals }
+import ./settings { Percent, Settings }
+import ./signals { Signal, Signals }
 
 // `preface` has the lines that say which dyes were picked, if there was a choice.
 pub type Report {
   pub readonly optics: Optics,
+  pub readonly settings: Settings,
   pub readonly signals: Signals,
   pub readonly assignment: Assignment,
-  pub readonly limit: Limit,
   pub readonly leaks: List<Leak>,
   pub readonly warnings: List<Text>,
   pub readonly preface: List<Text> = [],
 }
 
-pub fn Report.new(
-  take optics: Optics,
-  limit: Limit,
-  min_signal: MinSignal,
-  min_share: MinShare,
-) -> Report {
+pub fn Report.new(take optics: Optics, settings: Settings) -> Report {
   claim identical(result.optics, old optics)
-  claim result.limit == limit and result.signals.min_signal == min_signal
-  claim result.signals.min_share == min_share
+  claim result.settings == settings
   claim result.signals.are_estimates_of(result.optics)
-  claim result.assignment == planning.plan(result.signals, limit).assignment
-  claim planning.is_allowed(result.assignment, result.signals)
-  claim result.leaks == leaks.find(result.signals, result.assignment, limit)
+  claim result.assignment == planning.plan(result.signals, settings).assignment
+  claim planning.is_allowed(result.assignment, result.signals, settings)
+  claim result.leaks == leaks.find(result.signals, result.assignment, settings)
   claim result.warnings.starts_with(result.optics.warnings())
 
   // There's one more warning exactly if the search was cut short.
   claim result.warnings.size - result.optics.warnings().size
-    == if planning.plan(result.signals, limit).is_best { 0 } else { 1 }
+    == if planning.plan(result.signals, settings).is_best { 0 } else { 1 }
 
-  estimates = Signals.estimate(optics, min_signal, min_share)
-  planning.Plan { assignment, is_best, .. } = planning.plan(estimates, limit)
-  found = leaks.find(estimates, assignment, limit)
+  estimates = Signals.estimate(optics)
+  planning.Plan { assignment, is_best, .. } = planning.plan(estimates, settings)
+  found = leaks.find(estimates, assignment, settings)
   var warnings = optics.warnings()
   if not is_best {
     warnings.push(
@@ -45,7 +40,7 @@ pub fn Report.new(
     )
   }
 
-  Report { optics, signals: estimates, assignment, limit, leaks: found, warnings }
+  Report { optics, settings, signals: estimates, assignment, leaks: found, warnings }
 }
 
 pub fn Report.add_choice(edit self, take preface: List<Text>, warnings: [Text]) {
@@ -65,7 +60,7 @@ pub fn Report.channel_name(self, channel: Size) -> Str { @optics.channels[channe
 
 // The signal that a dye's cross-talk is a percentage of.
 pub fn Report.reference(self, dye: Size) -> Signal {
-  leaks.reference(@signals, dye, @assignment.channel_of[dye])
+  leaks.reference(@signals, dye, @assignment.channel_of[dye], @settings)
 }
 
 pub fn Report.describe_dye(self, dye: Size) -> Text {
@@ -74,17 +69,17 @@ pub fn Report.describe_dye(self, dye: Size) -> Text {
     return "{@dye_name(dye)} goes in {@channel_name(channel)}, with a signal of {signal}."
   }
 
-  needed = @signals.needed(dye)
+  needed = @signals.needed(dye, @settings)
   if @signals.by_dye[dye].any(signal => signal >= needed) {
     "{@dye_name(dye)} has no channel: each one that sees it well enough is taken."
   } else {
-    "{@dye_name(dye)} has no channel: none gets a signal of {round_percent(@signals.min_signal)} from it."
+    "{@dye_name(dye)} has no channel: none gets a signal of {round_percent(@settings.min_signal)} from it."
   }
 }
 
 pub fn Report.leaks_heading(self) -> Text {
   count = if @leaks.is_empty() { "No leaks" } else { @leaks.size.with_noun("leak", "leaks") }
-  "{count} above {round_percent(@limit)}"
+  "{count} above {round_percent(@settings.limit)}"
 }
 
 pub fn Report.describe_leak(self, leak: Leak) -> Text {

@@ -1,7 +1,7 @@
 // Where each leak is shaded, and how large, in the emission plot and in the close-ups.
 import ./chart
 import ./curve_files
-import ./fixtures { report_on }
+import ./fixtures { any_share, report_on }
 import ./labs { Lab, PlainChannel, PlainCurve, PlainDye, integral }
 import ./optics { Dye, Optics }
 import ./palette { dye_color }
@@ -9,6 +9,7 @@ import ./pictures {
   DrawnPlot, Picture, Point, area_below, expect_area, height_of, is_to_scale, slack,
 }
 import ./reports { Report }
+import ./settings { Settings }
 
 // A trace is thinned to a thousand columns across the chart, which here spans under 650 nm. So even
 // in a close-up, it can leave the axis this much before the light begins.
@@ -119,7 +120,7 @@ test "a leak that's too faint or too narrow to draw to scale still has a shade, 
     fixtures.channel("Green", [490], [fixtures.band(500, 550)]),
     fixtures.channel("Red", [490], [curve_files.parse("X", :transmission, filter)]),
   ]
-  report = Report.new(Optics.new([cut_off], channels), 0, 1, 0)
+  report = Report.new(Optics.new([cut_off], channels), Settings { ..any_share, limit: 0 })
   [leak] = report.leaks else panic("GFP leaks into Red")
   picture = Picture.read(chart.svg(report))
   for plot in [picture.emission, picture.close_ups[1]] {
@@ -152,7 +153,7 @@ test "a leak into a wide channel that's unused doesn't bury one that matters" {
     fixtures.channel("Wide", [490, 550], [fixtures.band(450, 700)]),
   ]
   dyes = [fixtures.dye("GFP", 490, 520), fixtures.dye("Cy3", 525, 580)]
-  report = Report.new(Optics.new(dyes, channels), 5, 1, 0)
+  report = Report.new(Optics.new(dyes, channels), any_share)
   expect report.leaks.map(leak => leak.channel) == [0, 2, 2]
   expect_outlines_on_top(Picture.read(chart.svg(report)).emission, report)
 }

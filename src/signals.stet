@@ -1,25 +1,14 @@
 // The estimates as whole numbers, so that the decisions that rest on them are exact.
 import ./optics { Optics }
-
-pub type Percent = Decimal(1)
-
-// The least that a channel has to see of a dye to count as a channel for it.
-pub type MinSignal = Percent where 0.1 <= it <= 100
-
-// How much of a dye's brightest signal a channel has to get as well.
-pub type MinShare = Percent where 0 <= it <= 100
+import ./settings { Settings }
 
 // `full_signal` is all of a dye's light under one laser at its peak. A channel's lasers add up, and
 // there are fewer than ten million wavelengths that they can have.
 pub type Signal = Int where 0 <= it <= 10_000_000 * full_signal
 pub const full_signal = 100_000_000
 
-pub data Signals {
-  by_dye: List<List<Signal>>,
-  channel_count: Size,
-  min_signal: MinSignal,
-  min_share: MinShare,
-} where every row in by_dye { row.size == channel_count }
+pub data Signals { by_dye: List<List<Signal>>, channel_count: Size }
+  where every row in by_dye { row.size == channel_count }
 
 // Whether there's a row for each dye and a column for each channel, and each cell is that pair's.
 pub spec fn Signals.are_estimates_of(self, optics: Optics) -> Bool {
@@ -30,16 +19,15 @@ pub spec fn Signals.are_estimates_of(self, optics: Optics) -> Bool {
     }
 }
 
-pub fn Signals.estimate(optics: Optics, min_signal: MinSignal, min_share: MinShare) -> Signals {
+pub fn Signals.estimate(optics: Optics) -> Signals {
   claim result.are_estimates_of(optics)
-  claim result.min_signal == min_signal and result.min_share == min_share
 
   channel_count = optics.channels.size
   by_dye = List.filled_by(optics.dyes.size, dye => {
     List.filled_by(channel_count, channel => rounded(optics.signal(dye, channel)))
   })
 
-  Signals { by_dye, channel_count, min_signal, min_share }
+  Signals { by_dye, channel_count }
 }
 
 fn rounded(share: F64) -> Signal {
@@ -50,24 +38,19 @@ pub fn Signals.dye_count(self) -> Size { @by_dye.size }
 
 // The signals of just these dyes, in this order.
 pub fn Signals.of_dyes(self, dyes: [Size]) -> Signals {
-  Signals {
-    by_dye: dyes.map(dye => @by_dye[dye]),
-    channel_count: @channel_count,
-    min_signal: @min_signal,
-    min_share: @min_share,
-  }
+  Signals { by_dye: dyes.map(dye => @by_dye[dye]), channel_count: @channel_count }
 }
 
 // The minimum signal, in a Signal's units.
-pub fn Signals.floor(self) -> Signal { @min_signal.units * (full_signal / 1000) }
+pub fn floor(settings: Settings) -> Signal { settings.min_signal.units * (full_signal / 1000) }
 
 // The least signal with which a channel suits a dye.
-pub fn Signals.needed(self, dye: Size) -> Signal {
-  brightest = @by_dye[dye].max() else return @floor()
+pub fn Signals.needed(self, dye: Size, settings: Settings) -> Signal {
+  brightest = @by_dye[dye].max() else return floor(settings)
 
   // Rounding may have raised the brightest signal by half a unit, and lowered another by as much.
   // Without allowing for that, 1/3 would be less than half of 2/3.
-  max(@floor(), (@min_share.units * (2 * brightest - 1) - 1000).ceil_div(2000))
+  max(floor(settings), (settings.min_share.units * (2 * brightest - 1) - 1000).ceil_div(2000))
 }
 
 pub fn percent_text(signal: Signal) -> Text {

@@ -1,5 +1,6 @@
 import ./fixtures { band, channel, dye }
 import ./optics { Optics }
+import ./settings { Settings }
 
 test "each cell has its number, and shows whether it's a leak that matters" {
   channels = [
@@ -8,7 +9,7 @@ test "each cell has its number, and shows whether it's a leak that matters" {
     channel("Spare", [490], [band(560, 590)]),
   ]
   optics = Optics.new([dye("GFP", 490, 520), dye("Cy3", 530, 580)], channels)
-  report = Report.new(optics, 5, 20, 50)
+  report = Report.new(optics, Settings { min_signal: 20 })
   expect List.filled_by(3, at => cell(report, 0, at)) == [
     Cell { text: "signal 98.2%", look: :own },
     Cell { text: "0", look: :quiet },
@@ -24,7 +25,7 @@ test "each cell has its number, and shows whether it's a leak that matters" {
 test "a table with many channels stays on the page, and loses no cell" {
   channels =
     List.filled_by(23, i => channel("Channel {i}", [490], [band(470 + 5 * i, 474 + 5 * i)]))
-  table = crosstalk(Report.new(Optics.new([dye("GFP", 490, 520)], channels), 5, 1, 50))
+  table = crosstalk(Report.new(Optics.new([dye("GFP", 490, 520)], channels), Settings {}))
   expect px(table.width) <= page_width
   expect table.body.text().count(`class="cell `) == 23
 }

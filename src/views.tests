@@ -1,9 +1,10 @@
 // What a zoomed chart shows: its axes, curves, lasers, shades and bars, and which close-ups remain.
 import ./chart
 import ./curve_files
-import ./fixtures { report_on }
+import ./fixtures { any_share, report_on }
 import ./labs { Lab, PlainChannel, PlainCurve, PlainDye }
 import ./pictures { DrawnPlot, Picture, area_below, expect_area, expect_stretch, height_of, slack }
+import ./settings { Settings }
 
 type RangeStart = Int where 380 <= it <= 760
 type RangeWidth = Int where 20 <= it <= 400
@@ -26,7 +27,7 @@ fn leaking_through(filter: Str) -> Report {
     fixtures.channel("Green", [490], [fixtures.band(480, 540)]),
     fixtures.channel("Red", [490], [curve_files.parse("X", :transmission, filter)]),
   ]
-  report = Report.new(Optics.new([fixtures.dye("GFP", 490, 520)], channels), 0, 1, 50)
+  report = Report.new(Optics.new([fixtures.dye("GFP", 490, 520)], channels), Settings { limit: 0 })
   expect report.leaks.map(leak => leak.channel) == [1]
   report
 }
@@ -114,7 +115,7 @@ test "a dye whose peak is outside the range has its name at the nearer edge" {
     fixtures.dye("Top", 700, 750),
   ]
   channels = [fixtures.channel("Green", [540], [fixtures.band(500, 600)])]
-  picture = zoomed(Report.new(Optics.new(dyes, channels), 5, 1, 0), 500, 600)
+  picture = zoomed(Report.new(Optics.new(dyes, channels), any_share), 500, 600)
   for (plot, middle) in [(picture.absorption, 416.0), (picture.emission, 624.0)] {
     expect plot.above.map(label => (label.text, label.x))
       == [("Low", 11.1), ("Mid", middle), ("Top", 1028.9)]
@@ -159,7 +160,7 @@ test "a tail that's too faint to scale up doesn't spoil the picture" {
 // The bar in the range, in pixels, of a channel with just this filter.
 fn bar_in(filter: Str, low: Int, high: Int) -> (F64, F64)? {
   channels = [fixtures.channel("X", [490], [curve_files.parse("X", :transmission, filter)])]
-  report = Report.new(Optics.new([fixtures.dye("GFP", 490, 520)], channels), 5, 1, 50)
+  report = Report.new(Optics.new([fixtures.dye("GFP", 490, 520)], channels), Settings {})
   label = try zoomed(report, low, high).emission.below.first()
   label.bar
 }

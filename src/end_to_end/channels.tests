@@ -1,8 +1,8 @@
 // Which channel each dye gets and what leaks, and how the three settings change that.
 import server/scenarios { read_file, run_command, write_file }
 import /src/labs { Lab }
-import /src/leaks { Limit }
 import /src/main { summary_of, with_files }
+import /src/settings { Limit }
 import ./folders { all_lasers_lab, five_percent_lab, half_share_lab, three_dye_lab, two_dye_lab }
 
 test "the channels and the leaks are reported" with scenarios {
