@@ -4,19 +4,20 @@ import system { FakeDisk }
 import ./curves { Kind }
 import ./labs { Lab, PlainChannel, PlainCurve, PlainDye }
 import ./reports { Report }
+import ./selection
 import ./settings { Settings }
 import ./signals { full_signal }
 
 with Fs, Disk, FileInfo, FileControl = FakeDisk.new()
 
-fn report_on(lab: Lab, csv: fn(PlainCurve) -> Text) -> Report {
+fn load_report(lab: Lab, csv: fn(PlainCurve) -> Text) -> Report {
   for (path, text) in lab.files_written_by(csv) { Fs.files[path] = copy text.bytes }
-  Report.new(load("lab", lab.dye_names()), Settings {})
+  Report.new(selection.load_sample("lab", lab.dye_names()), Settings {})
 }
 
 test "each signal is what a plain calculation gets from the files" (seed: u32) {
   lab = Lab.generate(seed)
-  report = report_on(lab, curve => curve.csv())
+  report = load_report(lab, curve => curve.csv())
   for row, dye in lab.dyes {
     expect report.dye_name(row) == dye.name
     for column, channel in lab.channels {
@@ -65,8 +66,8 @@ test "but for its gaps, the report doesn't depend on how the files sample the cu
 ) {
   lab = Lab.generate(seed)
   var rng = random.new(sampling)
-  coarse = report_on(lab, curve => curve.csv())
-  fine = report_on(lab, curve => resampled(curve, edit rng))
+  coarse = load_report(lab, curve => curve.csv())
+  fine = load_report(lab, curve => resampled(curve, edit rng))
   expect without_gaps(fine.warnings) == without_gaps(coarse.warnings)
 
   // A signal that's halfway between two hundred-millionths may be rounded either way.
@@ -97,7 +98,7 @@ test "a curve's widest gap is found among its file's rows, in any order and unit
   rng.shuffle(edit rows)
 
   report =
-    report_on(flat_lab(), curve => if curve.kind == kind { rows.join("") } else { curve.csv() })
+    load_report(flat_lab(), curve => if curve.kind == kind { rows.join("") } else { curve.csv() })
   expect report.warnings.filter(warning => is_about_gap(warning)).join("")
     == (PlainCurve { name: "X", kind, points }.gap_warning() else "")
 }
@@ -112,7 +113,7 @@ test "absorption is warned of exactly if no reading is higher than one at an end
   var rows = List.filled_by(counts.size, i => "{480 + 10 * i}.5,{F64(counts[i]) * unit}\n")
   rng.shuffle(edit rows)
 
-  report = report_on(flat_lab(), curve => if curve.kind == :absorption {
+  report = load_report(flat_lab(), curve => if curve.kind == :absorption {
     rows.join("")
   } else {
     curve.csv()

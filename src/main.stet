@@ -5,11 +5,12 @@ import cli
 import io
 import system
 import ./chart
-import ./facility { Offer }
 import ./optics { Optics }
 import ./picking
 import ./ranges { Range }
 import ./reports { Report }
+import ./saving
+import ./selection { Offer }
 import ./settings { Limit, MinShare, MinSignal, Settings, defaults }
 import ./sheets { Mistake }
 
@@ -56,10 +57,10 @@ claim never uses files except [files.read, io.save_or_print]
 
 claim before io.save_or_print(out, _) {
   if out is some(path) {
-    any facility.check_output(checked, output) returned _ {
+    any saving.check_output(checked, output) returned _ {
       identical(output, path)
-        and every facility.load(folder, _) returned _ { identical(folder, checked) }
-        and every facility.load_offer(folder, _, _) returned _ { identical(folder, checked) }
+        and every selection.load_sample(folder, _) returned _ { identical(folder, checked) }
+        and every selection.load_offer(folder, _, _) returned _ { identical(folder, checked) }
     }
   }
 }
@@ -70,7 +71,7 @@ claim before Report.new(optics, settings) {
     settings.limit == options.limit
       and settings.min_signal == options.min_signal
       and settings.min_share == options.min_share
-      and (options.has_choice() or any facility.load(_, dyes) returned loaded {
+      and (options.has_choice() or any selection.load_sample(_, dyes) returned loaded {
         dyes == options.dyes and identical(loaded, optics)
       })
   }
@@ -79,7 +80,7 @@ claim before Report.new(optics, settings) {
 // If there's a choice, it's among what was read for the places on the command line.
 claim before picking.pick(offer, _, _) {
   any cli.read<Options>(_, _, _, _, _) returned options {
-    any facility.load_offer(_, arguments, added) returned loaded {
+    any selection.load_offer(_, arguments, added) returned loaded {
       arguments == options.dyes and added == (options.add else 0) and identical(loaded, offer)
     }
   }
@@ -93,9 +94,9 @@ fn not_written(error: io.Error) -> u8 { stop(3, "the chart wasn't written: {erro
 
 fn load(folder: Path, options: Options) -> Input {
   if options.has_choice() {
-    :offer(facility.load_offer(folder, options.dyes, options.add else 0))
+    :offer(selection.load_offer(folder, options.dyes, options.add else 0))
   } else {
-    :sample(facility.load(folder, options.dyes))
+    :sample(selection.load_sample(folder, options.dyes))
   }
 }
 
@@ -110,7 +111,7 @@ fn main() -> u8 {
   }
 
   if out is some(path) {
-    facility.check_output(folder, path) catch e {
+    saving.check_output(folder, path) catch e {
       return match e {
         Mistake(mistake) => stop(2, mistake.message)
         io.Error(error) => not_written(error)

@@ -1,9 +1,9 @@
 // Picks a visitor's dyes from those on offer, and says why.
-import ./facility { Offer }
 import ./optics { Optics }
 import ./panels { Panel }
 import ./places { Place }
 import ./reports { Report }
+import ./selection { Offer }
 import ./settings { Settings }
 import ./signals { Signals }
 
