@@ -1,5 +1,5 @@
 // Curves over wavelength. A curve can only be read inside its span. `extended` is the one way to
-// widen that, and the curve then has a warning to give.
+// widen that, and the curve then has a `shortfall_warning` to give.
 
 pub type Nanometers = Decimal(3)
 
@@ -188,8 +188,8 @@ pub fn Curve.extended(self, needed: Span) -> Curve {
   }
 }
 
-// Says what was guessed, if the curve has been extended.
-pub fn Curve.warning(self) -> Text? {
+// Says what was guessed, if the measurements fell short and the curve has been extended.
+pub fn Curve.shortfall_warning(self) -> Text? {
   claim (result is none) == (@span == @measured)
 
   if @span == @measured { return none }
@@ -213,6 +213,7 @@ fn Curve.guess_past(self, end: Nanometers) -> Text {
   if @kind.is_held { "held at {level}" } else { "taken as 0, though it ends at {level}" }
 }
 
+// Names the widest gap between the readings, if there's one.
 pub fn Curve.gap_warning(self) -> Text? {
   claim (result is none) == (@gap is none)
 

@@ -9,27 +9,27 @@ test "a curve is a straight line between its samples" {
 }
 
 test "a curve that already covers what's needed has no warning" {
-  expect curve(:emission, ramp).extended(span(500, 550)).warning() is none
+  expect curve(:emission, ramp).extended(span(500, 550)).shortfall_warning() is none
 }
 
 test "a filter is held at its last level, with a warning" {
   filter = curve(:transmission, ramp, "LP500").extended(span(400, 600))
   expect filter.level_at(400) == 0.25 and filter.level_at(450) == 0.25
   expect filter.level_at(600) == 0.5
-  expect filter.warning()
+  expect filter.shortfall_warning()
     == "The transmission of LP500 was only measured from 500 to 550 nm. Below that it's held at 25.0%. Above that it's held at 50.0%."
 }
 
 test "emission drops to 0 at once, with a warning that says how much was left" {
   dye = curve(:emission, ramp, "GFP").extended(span(520, 600))
   expect dye.level_at(550.001) == 0.0 and dye.level_at(600) == 0.0
-  expect dye.warning()
+  expect dye.shortfall_warning()
     == "The emission of GFP was only measured from 500 to 550 nm. Above that it's taken as 0, though it ends at 50.0%."
 }
 
 test "even the smallest extension of a curve that ends at 0 gives a warning" {
   dye = curve(:absorption, [(500, 0.0), (510, 1.0)], "GFP").extended(Span.at(499.999))
-  expect dye.warning()
+  expect dye.shortfall_warning()
     == "The absorption of GFP was only measured from 500 to 510 nm. Below that it's taken as 0."
 }
 

@@ -165,7 +165,7 @@ pub fn Lab.needed(self, kind: Kind) -> (F64, F64) {
   (ends.min() else panic("there's a laser"), ends.max() else panic("there's a dye"))
 }
 
-pub fn Lab.warning(self, curve: PlainCurve) -> Text? {
+pub fn Lab.shortfall_warning(self, curve: PlainCurve) -> Text? {
   (low, high) = @needed(curve.kind)
   var guesses = ""
   if low < F64(curve.low()) { guesses.add(" Below that it's {guess(curve, curve.low())}.") }
@@ -208,7 +208,7 @@ pub fn Lab.warnings(self) -> List<Text> {
   of_dyes = @dyes.flat_map(dye => [dye.absorption, dye.emission])
   var warnings = List<Text>()
   for curve in of_dyes + @channels.flat_map(channel => channel.filters) {
-    if @warning(curve) is some(warning) { warnings.push_unique(warning) }
+    if @shortfall_warning(curve) is some(warning) { warnings.push_unique(warning) }
     if curve.gap_warning() is some(warning) { warnings.push_unique(warning) }
     if curve.peak_warning() is some(warning) { warnings.push_unique(warning) }
   }

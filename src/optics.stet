@@ -133,22 +133,26 @@ pub fn Optics.light_path(self, dye: Size, channel: Size) -> List<Curve> {
   path
 }
 
-spec fn is_warned_of(curve: Curve, warnings: [Text]) -> Bool {
-  (curve.span == curve.measured or (curve.warning() is some(warning) and warnings.has(warning)))
+spec fn is_warned_of_shortfall_and_gap(curve: Curve, warnings: [Text]) -> Bool {
+  (curve.span == curve.measured
+      or (curve.shortfall_warning() is some(warning) and warnings.has(warning)))
     and (curve.gap is none or (curve.gap_warning() is some(of_gap) and warnings.has(of_gap)))
 }
 
 pub fn Optics.warnings(self) -> List<Text> {
   // Every curve that was extended has its warning here, and so has every curve with a gap.
   claim every dye in @dyes {
-    is_warned_of(dye.absorption, result) and is_warned_of(dye.emission, result)
+    is_warned_of_shortfall_and_gap(dye.absorption, result)
+      and is_warned_of_shortfall_and_gap(dye.emission, result)
   }
 
   claim every channel in @channels {
-    every filter in channel.filters { is_warned_of(filter, result) }
+    every filter in channel.filters { is_warned_of_shortfall_and_gap(filter, result) }
   }
 
-  // So has absorption that was found to be highest at an end.
+  // So has absorption that was found to be highest at an end. This has a claim of its own for the
+  // prover's sake: in one spec function with the other two warnings, it kept
+  // `stet prove --thorough` from proving the claim about filters.
   claim every dye in @dyes {
     if dye.absorption.peak_warning() is some(warning) { result.has(warning) }
   }
@@ -166,9 +170,10 @@ pub fn Optics.warnings(self) -> List<Text> {
   warnings
 }
 
-// Several channels may share a filter, which is only warned of once.
+// Adds whichever of its three warnings a curve has. Several channels may share a filter, which is
+// only warned of once.
 fn add_warnings(edit warnings: List<Text>, curve: Curve) {
-  if curve.warning() is some(warning) { warnings.push_unique(warning) }
+  if curve.shortfall_warning() is some(warning) { warnings.push_unique(warning) }
   if curve.gap_warning() is some(warning) { warnings.push_unique(warning) }
   if curve.peak_warning() is some(warning) { warnings.push_unique(warning) }
 }

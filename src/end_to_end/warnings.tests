@@ -12,7 +12,8 @@ fn expect_outline(generated: Lab, plot: DrawnPlot, group: Str, factors: [PlainCu
   expect_stretch(plot, plot.solid_line(group), low, high)
 
   dotted = plot.dotted_line(group)
-  expect (dotted is not none) == factors.any(curve => generated.warning(curve) is not none)
+  expect (dotted is not none)
+    == factors.any(curve => generated.shortfall_warning(curve) is not none)
   if dotted is some(line) {
     (needed_low, needed_high) = generated.needed(factors[0].kind)
     expect_stretch(plot, line, min(low, needed_low), max(high, needed_high))
