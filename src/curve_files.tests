@@ -1,3 +1,4 @@
+// These go through `parse`, and so test readings.stet, dye_files.stet and filter_files.stet too.
 import random
 import ./fixtures { curve, nm, span }
 

@@ -13,7 +13,7 @@ import ./views
 const most_columns = 5
 const gap = 16.0
 
-// A close-up is the same, whichever others there are, and whether or not the chart is zoomed.
+// A close-up is the same, whatever the range and whichever others there are.
 pub fn close_ups(report: Report, channels: [Size], whole_span: Span) -> Block {
   count = report.optics.channels.size
   columns = max(count.ceil_div(count.ceil_div(most_columns)), 3)

@@ -65,12 +65,8 @@ spec fn is_leak(
   dye: Size,
   channel: Size,
 ) -> Bool {
-  own != channel
-    and is_above(
-      settings.limit,
-      signals.by_dye[dye][channel],
-      reference(signals, dye, own, settings),
-    )
+  signal = signals.by_dye[dye][channel]
+  own != channel and is_above(settings.limit, signal, reference(signals, dye, own, settings))
 }
 
 spec fn is_listed(found: [Leak], dye: Int, channel: Int) -> Bool {

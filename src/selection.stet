@@ -1,5 +1,4 @@
-// Works out which dyes the visitor's arguments mean, and loads those with the microscope's
-// channels.
+// Works out which dyes the visitor's arguments mean, and loads those and the channels.
 import io
 import system
 import unicode
